@@ -1,0 +1,16 @@
+# Notes
+
+## Open questions
+- The spec says "scale to a single square", but one of the six forms, roots equal numbers, has no
+  square. For now it's finished when it has a single root, as in al-Khwarizmi's book.
+- May a player cancel an amount that has a shortfall under it? What's left could be less than the
+  shortfall, and so negative. For now that's refused until the shortfall is restored.
+
+## Rules that must always hold
+1. No move of mine, and no undo, gains or loses a positive solution.
+2. Every amount is an exact fraction, and nothing is ever rounded.
+3. I never meet a negative amount. A shortfall always hangs under an amount that's larger than it.
+4. A finished form is recognized whatever the order of its terms and its sides, and nothing else is.
+5. Every puzzle is built backward from a form, and I can finish it whatever moves I've made.
+6. The solutions that I'm shown are the puzzle's positive solutions, all of them.
+7. The account at the end tells the steps that I took, in my order.
