@@ -1,0 +1,140 @@
+// An equation: two lanes of squares, roots and numbers, with no negative amounts.
+import ./fraction { Fraction, Positive }
+
+pub type Kind = square | root | number
+pub type Side = left | right
+
+// So many parts of a square, a root or a number. Its equation says how many parts make a whole.
+pub data Term { kind: Kind, parts: Positive }
+
+// An amount with the shortfalls that diminish it, as in "ten less a root". A shortfall has nowhere
+// else to be, so it can't stand alone.
+pub data Pile { term: Term, shortfalls: List<Term> = [] }
+
+pub data Lane { piles: List<Pile> }
+
+// All the amounts have one denominator, `parts_per_whole`. So moves only add and subtract whole
+// numbers of parts, and scaling only changes how many of them make a whole.
+pub data Equation { left: Lane, right: Lane, parts_per_whole: Positive = 1 }
+
+// A term as the player sees it.
+pub data Quantity { kind: Kind, amount: Fraction }
+
+// Where a term is: a pile's own amount, or one of the shortfalls under it.
+pub data Place { side: Side, pile: Size, shortfall: Size? = none }
+
+// What a square, a root and a unit are worth at some value of the root, in a common measure.
+pub data Worth { square: Positive, root: Positive, number: Positive }
+
+pub fn Side.other(self) -> Side {
+  if self is :left { :right } else { :left }
+}
+
+pub fn Worth.at(root: Fraction) -> Worth {
+  require root.top > 0
+
+  Worth {
+    square: root.top * root.top,
+    root: root.top * root.bottom,
+    number: root.bottom * root.bottom,
+  }
+}
+
+pub fn Worth.of_kind(self, kind: Kind) -> Positive {
+  match kind {
+    :square => @square
+    :root => @root
+    :number => @number
+  }
+}
+
+pub fn Lane.find(self, kind: Kind) -> Size? { @piles.find_where(pile => pile.term.kind == kind) }
+
+// The term joins the lane's pile of its kind, or else starts a new one at the end.
+pub fn Lane.add(edit self, term: Term) {
+  claim every worth: Worth { @value(worth) == (old self).value(worth) + term.value(worth) }
+  claim every worth: Worth {
+    if (old self).is_positive(worth) { @is_positive(worth) }
+  }
+
+  if @find(term.kind) is some(at) {
+    @piles[at].term.parts += term.parts
+  } else {
+    @piles.push(Pile { term })
+  }
+}
+
+// Takes parts from a pile, which goes if none are left. That mustn't strand a shortfall.
+pub fn Lane.take_away(edit self, at: Size, parts: Positive) {
+  require at < @piles.size and parts <= @piles[at].term.parts
+  require parts < @piles[at].term.parts or @piles[at].shortfalls.is_empty()
+  claim every worth: Worth {
+    @value(worth) == (old self).value(worth) - parts * worth.of_kind((old @piles)[at].term.kind)
+  }
+
+  claim every worth: Worth {
+    if (old self).is_positive(worth) and (old @piles)[at].shortfalls.is_empty() {
+      @is_positive(worth)
+    }
+  }
+
+  if parts < @piles[at].term.parts { @piles[at].term.parts -= parts } else { _ = @piles.remove(at) }
+}
+
+pub fn Equation.lane(self, side: Side) -> edit Lane {
+  if side is :left { @left } else { @right }
+}
+
+pub fn Equation.has_place(self, place: Place) -> Bool {
+  pile = @lane(place.side).piles.get(place.pile) else return false
+  if place.shortfall is some(at) { at < pile.shortfalls.size } else { true }
+}
+
+pub fn Equation.term_at(self, place: Place) -> Term {
+  require @has_place(place)
+
+  pile = @lane(place.side).piles[place.pile]
+  if place.shortfall is some(at) { pile.shortfalls[at] } else { pile.term }
+}
+
+// A lane's terms from top to bottom, with each pile's shortfalls right after it.
+pub fn Equation.places(self, side: Side) -> List<Place> {
+  var places = List<Place>()
+  for at, pile in @lane(side).piles {
+    places.push(Place { side, pile: at })
+    for shortfall in 0..pile.shortfalls.size { places.push(Place { side, pile: at, shortfall }) }
+  }
+
+  places
+}
+
+pub fn Equation.all_places(self) -> List<Place> { @places(:left) + @places(:right) }
+
+pub fn Equation.quantity(self, term: Term) -> Quantity {
+  claim result.kind == term.kind
+  claim result.amount.top * @parts_per_whole == term.parts * result.amount.bottom
+
+  Quantity { kind: term.kind, amount: Fraction(term.parts, @parts_per_whole) }
+}
+
+// What an equation means, for the claims. Values are counted in parts.
+
+pub spec fn Term.value(self, worth: Worth) -> Int { @parts * worth.of_kind(@kind) }
+
+pub spec fn Pile.value(self, worth: Worth) -> Int {
+  @term.value(worth) - @shortfalls.sum(shortfall => shortfall.value(worth))
+}
+
+pub spec fn Lane.value(self, worth: Worth) -> Int { @piles.sum(pile => pile.value(worth)) }
+
+// How much more the left lane is worth than the right. It's 0 exactly at the solutions.
+pub spec fn Equation.tilt(self, worth: Worth) -> Int { @left.value(worth) - @right.value(worth) }
+
+// Every amount is larger than its shortfalls together.
+pub spec fn Lane.is_positive(self, worth: Worth) -> Bool {
+  every pile in @piles { pile.value(worth) > 0 }
+}
+
+pub spec fn Equation.is_positive(self, worth: Worth) -> Bool {
+  @left.is_positive(worth) and @right.is_positive(worth)
+}

@@ -1,0 +1,33 @@
+// Exact fractions. None of them is negative, since this algebra has no such numbers.
+
+pub type Positive = Int where it >= 1
+pub type Natural = Int where it >= 0
+
+// Always in lowest terms, so `==` compares values.
+pub type Fraction { pub readonly top: Natural, pub readonly bottom: Positive }
+
+pub fn Fraction.new(top: Natural, bottom: Positive) -> Fraction {
+  // Nothing is rounded.
+  claim result.top * bottom == top * result.bottom
+
+  common = top.gcd(bottom)
+  Fraction { top: top / common, bottom: bottom / common }
+}
+
+pub fn Fraction.whole(self) -> Natural { @top / @bottom }
+
+// What's left when the whole number is taken away.
+pub fn Fraction.remainder(self) -> Fraction { Fraction(@top % @bottom, @bottom) }
+
+pub fn Fraction.is_zero(self) -> Bool { @top == 0 }
+
+pub fn Fraction.is_over_one(self) -> Bool { @top > @bottom }
+
+// Writes a mixed number, such as "2 1/3".
+pub Fraction is Shown {
+  fn text(self) -> Text {
+    if @bottom == 1 { return "{@top}" }
+    rest = "{@top % @bottom}/{@bottom}"
+    if @whole() == 0 { rest } else { "{@whole()} {rest}" }
+  }
+}
