@@ -50,6 +50,10 @@ pub fn Worth.of_kind(self, kind: Kind) -> Positive {
 
 pub fn Lane.find(self, kind: Kind) -> Size? { @piles.find_where(pile => pile.term.kind == kind) }
 
+pub fn Lane.mentions(self, kind: Kind) -> Bool {
+  @piles.any(pile => pile.term.kind == kind or pile.shortfalls.any(term => term.kind == kind))
+}
+
 // The term joins the lane's pile of its kind, or else starts a new one at the end.
 pub fn Lane.add(edit self, term: Term) {
   claim every worth: Worth { @value(worth) == (old self).value(worth) + term.value(worth) }
@@ -79,6 +83,20 @@ pub fn Lane.take_away(edit self, at: Size, parts: Positive) {
   }
 
   if parts < @piles[at].term.parts { @piles[at].term.parts -= parts } else { _ = @piles.remove(at) }
+}
+
+// Removes one of a pile's shortfalls and returns it, which adds that much to the lane.
+pub fn Lane.make_good(edit self, at: Size, shortfall: Size) -> Term {
+  require at < @piles.size and shortfall < @piles[at].shortfalls.size
+  claim every worth: Worth {
+    @value(worth) == (old self).value(worth) + result.value(worth)
+  }
+
+  claim every worth: Worth {
+    if (old self).is_positive(worth) { @is_positive(worth) }
+  }
+
+  @piles[at].shortfalls.remove(shortfall)
 }
 
 pub fn Equation.lane(self, side: Side) -> edit Lane {

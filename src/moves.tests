@@ -1,0 +1,67 @@
+import ./fraction { Fraction }
+import ./notation { parse, write }
+
+// `at` counts the terms as they're written, from 0.
+fn step(sides: Equation, action: Action, at: Size) -> Step {
+  make(sides, Move { action, place: sides.all_places()[at] })
+}
+
+fn after(text: Str, action: Action, at: Size) -> Text { write(step(parse(text), action, at).after) }
+
+test "restoring adds the shortfall to both sides" {
+  expect after("100 - 20x + 2xx = 58", :restore, 1) == "100 + 2xx = 58 + 20x"
+  expect after("xx = 40x - 4xx", :restore, 2) == "5xx = 40x"
+  expect after("20 - x - xx = 3x - 1", :restore, 1) == "20 - xx = 4x - 1"
+}
+
+test "only a shortfall can be restored" {
+  expect after("10x - xx = 21", :restore, 0) fails :not_a_shortfall
+}
+
+test "balancing takes the smaller term from both sides, whichever is chosen" {
+  expect after("100 + 2xx = 58 + 20x", :balance, each(0, 2)) == "42 + 2xx = 20x"
+}
+
+test "equal terms both go" { expect after("xx + 3x = 3x + 9", :balance, 1) == "xx = 9" }
+
+test "balancing needs two like terms with no shortfalls" {
+  expect after("100 - 20x + 2xx = 58", :balance, each(0, 3)) fails :is_diminished
+  expect after("100 - 20x + 2xx = 58", :balance, 1) fails :is_a_shortfall
+  expect after("100 - 20x + 2xx = 58", :balance, 2) fails :no_like_term
+  expect after("10 - x = 4x", :balance, 2) fails :no_like_term
+}
+
+test "scaling divides every term exactly, shortfalls too" {
+  expect after("42 + 2xx = 20x", :scale, 1) == "21 + xx = 10x"
+  expect after("3xx = 10 - 2x", :scale, 0) == "xx = 3 1/3 - 2/3x"
+  expect write(step(parse("xx + 10x = 56", over: 2), :scale, 0).after) == "xx + 10x = 56"
+}
+
+test "roots are scaled only if there are no squares" {
+  expect after("4x = 10", :scale, 0) == "x = 2 1/2"
+  expect after("4x = 10", :scale, 1) fails :not_the_leading_kind
+  expect after("4x = 2xx", :scale, 0) fails :not_the_leading_kind
+  expect after("10x - xx = 21", :scale, 0) fails :not_the_leading_kind
+}
+
+test "a single square or a shortfall isn't scaled" {
+  expect after("xx = 9", :scale, 0) fails :already_single
+  expect after("10x - 2xx = 8", :scale, 1) fails :is_a_shortfall
+}
+
+test "a deed has the amount that the player saw" {
+  sides = parse("3xx + 9 = 20 - 5x", over: 2)
+  expect step(sides, :restore, 3).deed
+    == :restored(Quantity { kind: :root, amount: Fraction(5, 2) })
+  expect step(sides, :scale, 0).deed == :scaled(Quantity { kind: :square, amount: Fraction(3, 2) })
+  expect step(parse("xx + 9 = 20", over: 2), :balance, 2).deed
+    == :balanced(Quantity { kind: :number, amount: Fraction(9, 2) })
+}
+
+test "the suggestion is to restore, then to balance, then to scale" {
+  expect suggest(parse("100 - 20x + 2xx = 58"))?.action == :restore
+  expect suggest(parse("100 + 2xx = 58 + 20x"))?.action == :balance
+  expect suggest(parse("42 + 2xx = 20x"))?.action == :scale
+  expect suggest(parse("21 + xx = 10x")) is none
+  expect fewest(parse("100 - 20x + 2xx = 58")) == 3
+}
