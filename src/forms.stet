@@ -1,0 +1,116 @@
+// The six standard forms, and how a finished equation is recognized.
+import ./equation { Equation, Kind, Lane, Pile, Worth }
+import ./fraction { Natural, Positive }
+
+// In al-Khwarizmi's order.
+pub table Form                    | title: Str {
+  squares_equal_roots             | "squares equal roots"
+  squares_equal_numbers           | "squares equal numbers"
+  roots_equal_numbers             | "roots equal numbers"
+  squares_and_roots_equal_numbers | "squares and roots equal numbers"
+  squares_and_numbers_equal_roots | "squares and numbers equal roots"
+  roots_and_numbers_equal_squares | "roots and numbers equal squares"
+}
+
+// An equation in a standard form. Its square is single, or its root if it has no square. The
+// amounts are in parts, and are 0 for a kind that the form doesn't have.
+pub data Standard { form: Form, roots: Natural, numbers: Natural, parts_per_whole: Positive }
+
+pub fn Form.number(self) -> Int { Int(self) + 1 }
+
+pub fn recognize(sides: Equation) -> Standard? {
+  claim every form: Form { (result?.form == form) == is_in_form(sides, form) }
+
+  if has_shortfall(sides.left) or has_shortfall(sides.right) { return none }
+  (left, right) = (tally(sides.left), tally(sides.right))
+  form = try (form_with(left, right) else form_with(right, left))
+  leading: Kind = if form is :roots_equal_numbers { :root } else { :square }
+  proof total_of_one_pile(sides.left.piles, leading)
+  proof total_of_one_pile(sides.right.piles, leading)
+  if total(sides, leading) != sides.parts_per_whole { return none }
+  Standard {
+    form,
+    roots: total(sides, :root),
+    numbers: total(sides, :number),
+    parts_per_whole: sides.parts_per_whole,
+  }
+}
+
+fn has_shortfall(lane: Lane) -> Bool { lane.piles.any(pile => not pile.shortfalls.is_empty()) }
+
+// How many piles of squares, of roots and of numbers a lane has, which says nothing of their order.
+fn tally(lane: Lane) -> (Size, Size, Size) {
+  (
+    lane.piles.count(pile => pile.term.kind == :square),
+    lane.piles.count(pile => pile.term.kind == :root),
+    lane.piles.count(pile => pile.term.kind == :number),
+  )
+}
+
+table form_with(first: (Size, Size, Size), second: (Size, Size, Size)) -> Form? {
+  (1, 0, 0) | (0, 1, 0) => :squares_equal_roots
+  (1, 0, 0) | (0, 0, 1) => :squares_equal_numbers
+  (0, 1, 0) | (0, 0, 1) => :roots_equal_numbers
+  (1, 1, 0) | (0, 0, 1) => :squares_and_roots_equal_numbers
+  (1, 0, 1) | (0, 1, 0) => :squares_and_numbers_equal_roots
+  (0, 1, 1) | (1, 0, 0) => :roots_and_numbers_equal_squares
+  _         | _         => none
+}
+
+fn total(sides: Equation, kind: Kind) -> Natural {
+  parts_of(sides.left.piles, kind) + parts_of(sides.right.piles, kind)
+}
+
+fn parts_of(piles: [Pile], kind: Kind) -> Natural {
+  piles.sum(pile => if pile.term.kind == kind { pile.term.parts } else { 0 })
+}
+
+// The forms as the book defines them, for the claims.
+
+spec fn is_in_form(sides: Equation, form: Form) -> Bool {
+  match form {
+    :squares_equal_roots => has_sides(sides, [:square], [:root], :square)
+    :squares_equal_numbers => has_sides(sides, [:square], [:number], :square)
+    :roots_equal_numbers => has_sides(sides, [:root], [:number], :root)
+    :squares_and_roots_equal_numbers => has_sides(sides, [:square, :root], [:number], :square)
+    :squares_and_numbers_equal_roots => has_sides(sides, [:square, :number], [:root], :square)
+    :roots_and_numbers_equal_squares => has_sides(sides, [:root, :number], [:square], :square)
+  }
+}
+
+spec fn has_sides(sides: Equation, one: [Kind], other: [Kind], single: Kind) -> Bool {
+  is_either_way = (has_just(sides.left, one) and has_just(sides.right, other))
+    or (has_just(sides.left, other) and has_just(sides.right, one))
+  is_either_way and is_single(sides, sides.left, single) and is_single(sides, sides.right, single)
+}
+
+// The lane has one pile of each of these kinds, in any order, and nothing else.
+spec fn has_just(lane: Lane, kinds: [Kind]) -> Bool {
+  (every pile in lane.piles { pile.shortfalls.is_empty() }) and every kind: Kind {
+    lane.piles.count(pile => pile.term.kind == kind) == if kinds.has(kind) { 1 } else { 0 }
+  }
+}
+
+spec fn is_single(sides: Equation, lane: Lane, kind: Kind) -> Bool {
+  every pile in lane.piles {
+    pile.term.kind != kind or pile.term.parts == sides.parts_per_whole
+  }
+}
+
+proof fn total_of_one_pile(piles: [Pile], kind: Kind) {
+  spec count = piles.count(pile => pile.term.kind == kind)
+  spec parts = piles.sum(pile => if pile.term.kind == kind { pile.term.parts } else { 0 })
+  claim if count == 0 {
+    parts == 0 and every pile in piles { pile.term.kind != kind }
+  }
+
+  claim if count == 1 {
+    every pile in piles { pile.term.kind != kind or pile.term.parts == parts }
+  }
+
+  claim if count == 1 {
+    any pile in piles { pile.term.kind == kind }
+  }
+
+  if piles.size > 0 { total_of_one_pile(piles[..piles.size - 1], kind) }
+}
