@@ -15,11 +15,20 @@ pub table Form                    | title: Str {
 // An equation in a standard form. Its square is single, or its root if it has no square. The
 // amounts are in parts, and are 0 for a kind that the form doesn't have.
 pub data Standard { form: Form, roots: Natural, numbers: Natural, parts_per_whole: Positive }
+  where (roots == 0) == (form is :squares_equal_numbers)
+    and (numbers == 0) == (form is :squares_equal_roots)
 
 pub fn Form.number(self) -> Int { Int(self) + 1 }
 
 pub fn recognize(sides: Equation) -> Standard? {
   claim every form: Form { (result?.form == form) == is_in_form(sides, form) }
+
+  // What's recognized has the equation's solutions.
+  claim if result is some(standard) {
+    every worth: Worth {
+      standard.is_level(worth.square, worth.root, worth.number) == (sides.tilt(worth) == 0)
+    }
+  }
 
   if has_shortfall(sides.left) or has_shortfall(sides.right) { return none }
   (left, right) = (tally(sides.left), tally(sides.right))
@@ -28,6 +37,14 @@ pub fn recognize(sides: Equation) -> Standard? {
   proof total_of_one_pile(sides.left.piles, leading)
   proof total_of_one_pile(sides.right.piles, leading)
   if total(sides, leading) != sides.parts_per_whole { return none }
+  proof value_by_kinds(sides.left.piles)
+  proof value_by_kinds(sides.right.piles)
+  proof total_of_one_pile(sides.left.piles, :square)
+  proof total_of_one_pile(sides.left.piles, :root)
+  proof total_of_one_pile(sides.left.piles, :number)
+  proof total_of_one_pile(sides.right.piles, :square)
+  proof total_of_one_pile(sides.right.piles, :root)
+  proof total_of_one_pile(sides.right.piles, :number)
   Standard {
     form,
     roots: total(sides, :root),
@@ -66,6 +83,19 @@ fn parts_of(piles: [Pile], kind: Kind) -> Natural {
 }
 
 // The forms as the book defines them, for the claims.
+
+// Whether the form's sides are equal when a square, a root and a unit are worth this much.
+pub spec fn Standard.is_level(self, square: Int, root: Int, unit: Int) -> Bool {
+  (squares, roots, numbers) = (@parts_per_whole * square, @roots * root, @numbers * unit)
+  match @form {
+    :squares_equal_roots => squares == roots
+    :squares_equal_numbers => squares == numbers
+    :roots_equal_numbers => @parts_per_whole * root == numbers
+    :squares_and_roots_equal_numbers => squares + roots == numbers
+    :squares_and_numbers_equal_roots => squares + numbers == roots
+    :roots_and_numbers_equal_squares => roots + numbers == squares
+  }
+}
 
 spec fn is_in_form(sides: Equation, form: Form) -> Bool {
   match form {
@@ -113,4 +143,20 @@ proof fn total_of_one_pile(piles: [Pile], kind: Kind) {
   }
 
   if piles.size > 0 { total_of_one_pile(piles[..piles.size - 1], kind) }
+}
+
+spec fn exact_parts(piles: [Pile], kind: Kind) -> Int {
+  piles.sum(pile => if pile.term.kind == kind { pile.term.parts } else { 0 })
+}
+
+proof fn value_by_kinds(piles: [Pile]) {
+  require every pile in piles { pile.shortfalls.is_empty() }
+  claim every worth: Worth {
+    piles.sum(pile => pile.value(worth))
+      == exact_parts(piles, :square) * worth.square
+        + exact_parts(piles, :root) * worth.root
+        + exact_parts(piles, :number) * worth.number
+  }
+
+  if piles.size > 0 { value_by_kinds(piles[..piles.size - 1]) }
 }

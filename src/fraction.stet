@@ -9,6 +9,10 @@ pub type Fraction { pub readonly top: Natural, pub readonly bottom: Positive }
 pub fn Fraction.new(top: Natural, bottom: Positive) -> Fraction {
   // Nothing is rounded.
   claim result.top * bottom == top * result.bottom
+  claim (result.top > 0) == (top > 0)
+  claim every other_top: Int, other_bottom: Int {
+    result.is_ratio(other_top, other_bottom) == (top * other_bottom == other_top * bottom)
+  }
 
   common = top.gcd(bottom)
   Fraction { top: top / common, bottom: bottom / common }
@@ -30,4 +34,8 @@ pub Fraction is Shown {
     rest = "{@top % @bottom}/{@bottom}"
     if @whole() == 0 { rest } else { "{@whole()} {rest}" }
   }
+}
+
+pub spec fn Fraction.is_ratio(self, top: Int, bottom: Int) -> Bool {
+  @top * bottom == top * @bottom
 }
