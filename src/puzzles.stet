@@ -1,0 +1,204 @@
+// Builds each puzzle backward: it starts from a standard form whose roots it has chosen, and undoes
+// a scaling, then balancings, then restorations.
+import random { Rng }
+import ./equation { Equation, Kind, Lane, Pile, Side, Term, Worth }
+import ./forms { Form }
+import ./fraction { Fraction, Positive }
+
+// `goal` is the standard form that `start` was built from, and `roots` are its solutions.
+pub data Puzzle { start: Equation, goal: Equation, roots: List<Fraction> }
+
+type Scaling = single | whole_factor | any_factor
+
+// How many of each move a puzzle takes, and what else makes it harder.
+data Level {
+  shortfalls: Size,
+  like_terms: Size,
+  scaling: Scaling = :single,
+  is_tangled: Bool = false,  // a lane may have an amount and a shortfall of one kind
+  has_halves: Bool = false,  // the root may end in a half
+}
+
+// The first three puzzles teach one move each.
+table level_of(number: Int) -> Level {
+  1       => Level { shortfalls: 1, like_terms: 0 }
+  2       => Level { shortfalls: 0, like_terms: 1 }
+  3       => Level { shortfalls: 0, like_terms: 0, scaling: :whole_factor }
+  4       => Level { shortfalls: 1, like_terms: 1 }
+  5..=6   => Level { shortfalls: 1, like_terms: 1, scaling: :whole_factor }
+  7..=12  => Level { shortfalls: 2, like_terms: 1, scaling: :whole_factor }
+  13..=18 => Level { shortfalls: 2, like_terms: 2, scaling: :any_factor, is_tangled: true }
+  else    => Level { shortfalls: 3, like_terms: 2, scaling: :any_factor, is_tangled: true, has_halves: true }
+}
+
+const whole_factors: List<(Positive, Positive)> = [(2, 1), (3, 1), (4, 1)]
+
+const fractional_factors: List<(Positive, Positive)> = [
+  (1, 2),
+  (1, 3),
+  (2, 3),
+  (3, 4),
+  (3, 2),
+  (5, 2),
+]
+
+// The most of each kind that's added to both sides.
+table most_added(kind: Kind) -> Int {
+  :square => 3
+  :root   => 9
+  :number => 30
+}
+
+// The same seed and number always give the same puzzle.
+pub fn build(seed: Int, number: Positive) -> Puzzle {
+  form = form_of(seed, number)
+  var rng = random.stream(seed, number)
+  loop {
+    if attempt(form, level_of(number), edit rng) is some(puzzle) { return puzzle }
+  }
+}
+
+// Each round of six puzzles has every form once, in an order of its own.
+fn form_of(seed: Int, number: Positive) -> Form {
+  var round = Form.all.map(form => form)
+  var rng = random.stream(seed, -((number - 1) / round.size))
+  rng.shuffle(edit round)
+  round[(number - 1) % round.size]
+}
+
+// Returns none if the amounts that it drew have no room for the level's shortfalls.
+fn attempt(form: Form, level: Level, edit rng: Rng) -> Puzzle? {
+  (goal, roots) = draw_goal(form, level.has_halves, edit rng)
+  var start = goal
+  match level.scaling {
+    :single => {}
+    :whole_factor => multiply(edit start, pick(whole_factors, edit rng))
+    :any_factor => multiply(edit start, pick(whole_factors + fractional_factors, edit rng))
+  }
+
+  for kind in rng.sample(Kind.all, level.like_terms) {
+    term = Term { kind, parts: rng.between(1, most_added(kind)) * start.parts_per_whole }
+    start.left.add(term)
+    start.right.add(term)
+  }
+
+  worths = roots.map(root => Worth.at(root))
+  for _ in 0..level.shortfalls {
+    start = try with_a_shortfall(start, worths, level.is_tangled, edit rng)
+  }
+
+  rng.shuffle(edit start.left.piles)
+  rng.shuffle(edit start.right.piles)
+  if rng.below(2) == 0 { swap(edit start.left, edit start.right) }
+  Puzzle { start, goal, roots }
+}
+
+// Chooses the root first, so that the solution is always a fraction.
+fn draw_goal(form: Form, has_halves: Bool, edit rng: Rng) -> (Equation, List<Fraction>) {
+  root = if has_halves { Fraction(rng.between(3, 16), 2) } else { Fraction(rng.between(2, 9), 1) }
+  whole = root.bottom * root.bottom
+  (square, root_parts) = (root.top * root.top, root.top * root.bottom)
+  one_square = Term { kind: :square, parts: whole }
+  var roots: List<Fraction> = [root]
+  (left, right) = match form {
+    :squares_equal_roots => (lane([one_square]), lane([roots_of(root_parts)]))
+    :squares_equal_numbers => (lane([one_square]), lane([numbers_of(square)]))
+    :roots_equal_numbers => (lane([roots_of(whole)]), lane([numbers_of(root_parts)]))
+    :squares_and_roots_equal_numbers => {
+      count = rng.between(1, 10)
+      (lane([one_square, roots_of(count * whole)]), lane([numbers_of(square + count * root_parts)]))
+    }
+    :squares_and_numbers_equal_roots => {
+      other = rng.between(1, 9)
+      roots.push_unique(Fraction(other, 1))
+      (
+        lane([one_square, numbers_of(other * root_parts)]),
+        lane([roots_of(root_parts + other * whole)]),
+      )
+    }
+    :roots_and_numbers_equal_squares => {
+      count = rng.between(1, (root.top - 1) / root.bottom)  // less than the root
+      (lane([roots_of(count * whole), numbers_of(square - count * root_parts)]), lane([one_square]))
+    }
+  }
+
+  (Equation { left, right, parts_per_whole: whole }, roots)
+}
+
+fn lane(terms: [Term]) -> Lane { Lane { piles: terms.map(term => Pile { term }) } }
+
+fn roots_of(parts: Positive) -> Term { Term { kind: :root, parts } }
+
+fn numbers_of(parts: Positive) -> Term { Term { kind: :number, parts } }
+
+// The equation has no shortfalls yet.
+fn multiply(edit sides: Equation, factor: (Positive, Positive)) {
+  for side in Side.all {
+    for edit pile in sides.lane(side).piles { pile.term.parts *= factor.0 }
+  }
+
+  sides.parts_per_whole *= factor.1
+}
+
+// Undoes a restoration: some or all of a pile leaves its lane, and becomes a shortfall under an
+// amount of another kind in the other lane.
+fn with_a_shortfall(
+  sides: Equation,
+  worths: [Worth],
+  is_tangled: Bool,
+  edit rng: Rng,
+) -> Equation? {
+  var ways = List<List<Equation>>()
+  for side in Side.all {
+    for host, pile in sides.lane(side).piles {
+      for source, far in sides.lane(side.other()).piles {
+        kind = far.term.kind
+        if kind == pile.term.kind or is_short_of(sides.lane(side), kind) { continue }
+        if not is_tangled and sides.lane(side).find(kind) is not none { continue }
+        carried = amounts_to_carry(far, sides.parts_per_whole)
+          .map(parts => carry(sides, side, host, source, parts))
+          .filter(after => worths.all(worth => has_no_negatives(after, worth)))
+        if not carried.is_empty() { ways.push(carried) }
+      }
+    }
+  }
+
+  // Small amounts make dull puzzles, so half of the time this carries the most that it can.
+  amounts = try rng.choice(ways)
+  if rng.below(2) == 0 { amounts.last() } else { rng.choice(amounts) }
+}
+
+fn is_short_of(near: Lane, kind: Kind) -> Bool {
+  near.piles.any(pile => pile.shortfalls.any(shortfall => shortfall.kind == kind))
+}
+
+// Each whole amount that's less than the pile, and then all of it, unless it has shortfalls to
+// hold.
+fn amounts_to_carry(pile: Pile, whole: Positive) -> List<Positive> {
+  var amounts = List<Positive>()
+  for parts in whole..pile.term.parts by whole { amounts.push(parts) }
+  if pile.shortfalls.is_empty() { amounts.push(pile.term.parts) }
+  amounts
+}
+
+fn carry(sides: Equation, side: Side, host: Size, source: Size, parts: Positive) -> Equation {
+  var after = sides
+  kind = sides.lane(side.other()).piles[source].term.kind
+  after.lane(side.other()).take_away(source, parts)
+  after.lane(side).piles[host].shortfalls.push(Term { kind, parts })
+  after
+}
+
+fn has_no_negatives(sides: Equation, worth: Worth) -> Bool {
+  claim result == sides.is_positive(worth)
+
+  sides.left.piles.all(pile => outweighs_shortfalls(pile, worth))
+    and sides.right.piles.all(pile => outweighs_shortfalls(pile, worth))
+}
+
+fn outweighs_shortfalls(pile: Pile, worth: Worth) -> Bool {
+  pile.term.parts * worth.of_kind(pile.term.kind)
+    > pile.shortfalls.sum(shortfall => shortfall.parts * worth.of_kind(shortfall.kind))
+}
+
+fn pick<T: Copy>(items: [T], edit rng: Rng) -> T { items[rng.below(items.size)] }
