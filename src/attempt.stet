@@ -1,0 +1,62 @@
+// A player's work on one puzzle: the steps so far, undo, and the finish.
+import ./equation { Equation, Worth }
+import ./forms { Standard }
+import ./moves { Move, Step }
+import ./solution { Solution }
+
+pub type Attempt { pub readonly start: Equation, pub readonly steps: List<Step> = [] }
+  // After any moves and undos, each equation has the same solutions as the puzzle.
+  claim every step in @steps {
+    every worth: Worth { step.after.tilt(worth) == @start.tilt(worth) }
+  }
+  // If no amount was outweighed by its shortfalls at the start, none ever is.
+  claim every step in @steps {
+    every worth: Worth {
+      if @start.is_positive(worth) { step.after.is_positive(worth) }
+    }
+  }
+
+pub data Finish { standard: Standard, solution: Solution }
+
+pub fn Attempt.new(start: Equation) -> Attempt { Attempt { start } }
+
+pub fn Attempt.current(self) -> read Equation {
+  if @steps.is_empty() { @start } else { @steps[@steps.size - 1].after }
+}
+
+// Fails with a moves.Refusal.
+pub fn Attempt.play(edit self, move: Move) {
+  require @current().has_place(move.place)
+  claim @start == old @start
+  claim if fails { @steps == old @steps }
+  claim if succeeds {
+    @steps == old @steps + [moves.make((old self).current(), move)]
+  }
+
+  @steps.push(moves.make(@current(), move))
+}
+
+// Returns false if there's no step to take back.
+pub fn Attempt.undo(edit self) -> Bool {
+  claim @start == old @start
+  claim result == ((old @steps).size > 0)
+  claim @steps == (old @steps)[..max((old @steps).size - 1, 0)]
+
+  @steps.pop() is not none
+}
+
+// Returns none until the equation is in a standard form.
+pub fn Attempt.finish(self) -> Finish? {
+  claim (result is none) == (forms.recognize(@current()) is none)
+
+  // The roots are those of the equation that the player began with.
+  claim if result is some(end) {
+    solution.are_the_roots(end.standard, end.solution.roots) and every worth: Worth {
+      end.standard.is_level(worth.square, worth.root, worth.number) == (@start.tilt(worth) == 0)
+    }
+  }
+
+  standard = try forms.recognize(@current())
+  found = solution.solve(standard) else panic("a puzzle is built from roots that are fractions")
+  Finish { standard, solution: found }
+}
