@@ -1,0 +1,81 @@
+// Draws the two lanes of an equation: a row for each term, with a picture of its amount.
+import extra/term_ui as ui
+import extra/tui { Color, Run, Style }
+import ./equation { Equation, Kind, Place, Quantity, Side }
+import ./words
+
+// On a narrower screen, one lane goes above the other.
+const side_by_side_columns = 64
+const label_columns = 19
+
+// `pieces` has the cells that show one, two or more of a kind, and `scrap` shows a part of one.
+data Tiles { pieces: Str, scrap: Str, color: Color }
+
+table tiles_of(kind: Kind) -> Tiles {
+  :square => Tiles { pieces: "■", scrap: "▪", color: :cyan }
+  :root   => Tiles { pieces: "│║", scrap: "╷", color: :green }
+  :number => Tiles { pieces: "⡀⡄⡆⡇⣇⣧⣷⣿", scrap: "·", color: :yellow }
+}
+
+// Side by side, the lanes are at least `rows` tall.
+pub fn show(sides: Equation, cursor: Place?, rows: Size) {
+  ui.with_size(height: :fit, (columns, _) => {
+    if columns < side_by_side_columns {
+      show_lane(sides, :left, cursor, 0)
+      ui.label("equal", align: :center)
+      show_lane(sides, :right, cursor, 0)
+    } else {
+      ui.row(gap: 1, () => {
+        show_lane(sides, :left, cursor, rows)
+        ui.column(width: :fixed(2), padding: (0, 1), () => ui.label("══", style: Style {
+          bold: true,
+        }))
+
+        show_lane(sides, :right, cursor, rows)
+      })
+    }
+  })
+}
+
+fn show_lane(sides: Equation, side: Side, cursor: Place?, rows: Size) {
+  border = Style { dim: cursor?.side != side }
+  ui.panel("", width: :fill, border_style: border, () => {
+    places = sides.places(side)
+    for place in places {
+      ui.styled_text(term_row(sides, place, cursor == place), wraps: false)
+    }
+
+    for _ in places.size..rows { ui.label("") }
+  })
+}
+
+fn term_row(sides: Equation, place: Place, is_chosen: Bool) -> List<Run> {
+  quantity = sides.quantity(sides.term_at(place))
+  color = if place.shortfall is none { tiles_of(quantity.kind).color } else { :red }
+  branch = match place.shortfall {
+    none => ""
+    some(at) if at + 1 < sides.lane(place.side).piles[place.pile].shortfalls.size => "├ less "
+    some(_) => "└ less "
+  }
+
+  text = "{branch}{label(quantity)}".pad_end(label_columns)
+  [
+    Run { text: if is_chosen { "▸" } else { " " }, style: Style { bold: true } },
+    Run { text, style: Style { color, reverse: is_chosen } },
+    Run { text: " {picture(quantity)}", style: Style { color } },
+  ]
+}
+
+fn label(quantity: Quantity) -> Text {
+  plural = if quantity.amount.is_over_one() { "s" } else { "" }
+  "{quantity.amount} {words.noun(quantity.kind)}{plural}"
+}
+
+fn picture(quantity: Quantity) -> Text {
+  tiles = tiles_of(quantity.kind)
+  (pieces, count) = (tiles.pieces.char_list(), quantity.amount.whole())
+  var text = "{pieces[pieces.size - 1]}".repeat(count / pieces.size)
+  if count % pieces.size > 0 { text.push_char(pieces[count % pieces.size - 1]) }
+  if not quantity.amount.remainder().is_zero() { text.add(tiles.scrap) }
+  text
+}
