@@ -1,6 +1,7 @@
 // What the screen shows, and what each key does.
 import extra/term_ui as ui
 import extra/tui { Run, Style }
+import ./account
 import ./app { App, Notice }
 import ./lanes
 import ./moves { Action, Refusal }
@@ -38,7 +39,12 @@ table opening_text(number: Int) -> Str {
 pub fn show(edit app: App) {
   ui.column(height: :fill, gap: 1, padding: (1, 0), () => {
     heading(app)
-    board(edit app)
+    if app.work.finish() is some(end) {
+      account.show(app.work, end)
+      keys([("↑↓", "scroll"), ("n", "next"), ("p", "previous"), ("u", "undo"), ("q", "quit")])
+    } else {
+      board(edit app)
+    }
   })
 
   if is_letter('u') { app.undo() }

@@ -84,6 +84,53 @@ test "a hint points at a term, and leaves the move to the player" {
   expect equation_after(dividing_ten, "hrhbhs") == "21 + xx = 10x"
 }
 
+// The screen's words, however they're wrapped.
+fn flowing(screen: Str) -> Text { screen.words().list().join(" ") }
+
+test "the finish shows the solution, and the player's steps in the order that they were taken" {
+  var player = Player(dividing_ten, (80, 40))
+  screen = flowing(player.press("{down}{down}s{up}r{up}b"))
+  expect screen.contains(
+    "Form 5: squares and numbers equal roots. The root is three, or else seven."
+  )
+  expect screen.contains(
+    [
+      "Your steps (3 moves, the fewest possible)",
+      "At the start, one hundred dirhams less twenty roots, and two squares equal fifty-eight dirhams.",
+      "1. You reduced two squares to one, dividing everything by two.",
+      "Then fifty dirhams less ten roots, and a square equal twenty-nine dirhams.",
+      "2. You restored the shortfall of ten roots, adding it to both sides.",
+      "Then fifty dirhams and a square equal twenty-nine dirhams and ten roots.",
+      "3. You balanced the sides, taking twenty-nine dirhams from each.",
+      "Then twenty-one dirhams and a square equal ten roots.",
+      "The solution, by al-Khwarizmi's recipe",
+      "Halve the number of roots: five.",
+    ].join(" ")
+  )
+}
+
+test "a step that was undone isn't told" {
+  screen = screen_after("2xx - 8 = 10", "su{down}rs")
+  expect screen.contains("1.  You restored") and screen.contains("2.  You reduced")
+  expect not screen.contains("3.")
+}
+
+test "a roundabout way is told that there's a shorter one" {
+  expect screen_after("3xx = xx + 8", "sbs").contains("3 moves, but 2 would do")
+}
+
+test "a long account scrolls, and the answer stays" {
+  var player = Player(dividing_ten)
+  expect not player.press("hrhbhs").contains("Or add it to them: seven.")
+  screen = player.press(down.repeat(20))
+  expect screen.contains("Or add it to them: seven.")
+    and screen.contains("The root is three, or else seven.")
+}
+
+test "u goes back from the finish to the lanes" {
+  expect screen_after("2xx = 18", "su").contains("▸2 squares")
+}
+
 test "n and p go through the puzzles, and stop at the ends" {
   expect screen_after(dividing_ten, "nnp").contains("Puzzle 8 ")
   expect screen_after(dividing_ten, "p".repeat(9)).contains("Puzzle 1 ")

@@ -28,7 +28,7 @@ fn main() {
   var screen = tui.Pane.new(80, 24, 0)
   wait_for(terminal, edit screen, "Puzzle 1 ")
   terminal.add("hr".bytes)
-  wait_for(terminal, edit screen, "You restored")
+  wait_for(terminal, edit screen, "The root is")
   terminal.add("q".bytes)
 
   // Read to the end, since it can't end while the terminal's buffer is full.

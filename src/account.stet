@@ -1,0 +1,47 @@
+// The page that ends a puzzle: its solution, and the player's own steps in words.
+import extra/term_ui as ui
+import extra/tui { Run, Style }
+import ./attempt { Attempt, Finish }
+import ./lanes
+import ./moves
+import ./words
+
+const bold = Style { bold: true }
+const margin_columns = 4
+
+// The answer stays in sight, and the account below it scrolls.
+pub fn show(work: Attempt, end: Finish) {
+  form = end.standard.form
+  ui.column(() => {
+    lanes.show(work.current(), none, 2)
+    ui.styled_text([
+      Run { text: "Form {form.number()}: {form.title}. ", style: bold },
+      Run { text: words.of_roots(end.solution), style: Style { color: :green, bold: true } },
+    ])
+  })
+
+  ui.scroll("account", () => {
+    ui.text("Your steps ({score(work)})", style: bold)
+    entry("", "At the start, {words.of_equation(work.start)}.")
+    for at, step in work.steps {
+      entry("{at + 1}.", "{words.of_deed(step.deed)} Then {words.of_equation(step.after)}.")
+    }
+
+    ui.label("")
+    ui.text("The solution, by al-Khwarizmi's recipe", style: bold)
+    for line in words.of_working(end.standard, end.solution) { entry("", line) }
+  })
+}
+
+fn score(work: Attempt) -> Text {
+  (made, fewest) = (work.steps.size, moves.fewest(work.start))
+  count = made.with_noun("move", "moves")
+  if made == fewest { "{count}, the fewest possible" } else { "{count}, but {fewest} would do" }
+}
+
+fn entry(mark: Str, text: Str) {
+  ui.row(() => {
+    ui.label(mark, width: :fixed(margin_columns))
+    ui.text(text, width: :fill)
+  })
+}
