@@ -1,6 +1,7 @@
 // The state of the interface, and what the player can do to it. It knows nothing about the screen.
 import ./attempt { Attempt }
 import ./equation { Place, Side }
+import ./forms { Form }
 import ./fraction { Positive }
 import ./moves { Action, Deed, Move, Refusal }
 import ./puzzles
@@ -15,6 +16,8 @@ pub data App {
   work: Attempt,
   cursor: Place = Place { side: :left, pile: 0 },
   notice: Notice = :opening,
+  reached: Set<Form> = Set(),  // the forms of the puzzles that have been finished
+  is_reading_help: Bool = false,
 }
 
 pub fn App.new(seed: Int, number: Positive) -> App {
@@ -29,7 +32,7 @@ pub fn App.previous_puzzle(edit self) {
   if @number > 1 { @open(@number - 1) }
 }
 
-fn App.open(edit self, number: Positive) { self = App(@seed, number) }
+fn App.open(edit self, number: Positive) { self = App { ..App(@seed, number), reached: @reached } }
 
 pub fn App.act(edit self, action: Action) {
   row = @cursor_row()
@@ -39,6 +42,7 @@ pub fn App.act(edit self, action: Action) {
   }
 
   @notice = :did(@work.steps[@work.steps.size - 1].deed)
+  if @work.finish() is some(end) { _ = @reached.add(end.standard.form) }
   @point_at(@cursor.side, row)
 }
 

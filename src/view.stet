@@ -3,12 +3,18 @@ import extra/term_ui as ui
 import extra/tui { Run, Style }
 import ./account
 import ./app { App, Notice }
+import ./forms { Form }
+import ./guide
 import ./lanes
 import ./moves { Action, Refusal }
 import ./words
 
 // Three piles and three shortfalls, so that the lanes keep their size as terms move.
 const lane_rows = 6
+
+// A smaller screen does without the list of forms, and the lanes' spare rows.
+const roomy_columns = 80
+const roomy_rows = 24
 
 const bold = Style { bold: true }
 const faint = Style { dim: true }
@@ -37,20 +43,40 @@ table opening_text(number: Int) -> Str {
 
 // This runs again after every key, so the state changes only inside a handler.
 pub fn show(edit app: App) {
-  ui.column(height: :fill, gap: 1, padding: (1, 0), () => {
+  ui.with_size((columns, rows) => ui.column(height: :fill, gap: 1, padding: (1, 0), () => {
     heading(app)
-    if app.work.finish() is some(end) {
-      account.show(app.work, end)
-      keys([("↑↓", "scroll"), ("n", "next"), ("p", "previous"), ("u", "undo"), ("q", "quit")])
-    } else {
-      board(edit app)
-    }
-  })
+    is_roomy = columns >= roomy_columns and rows >= roomy_rows
+    if app.is_reading_help { help_page(edit app) } else { puzzle_page(edit app, is_roomy) }
+  }))
+
+  if ui.is_pressed(:char('?')) { app.is_reading_help = not app.is_reading_help }
+  if is_letter('q') { ui.quit() }
+}
+
+fn help_page(edit app: App) {
+  guide.show_help()
+  keys([("↑↓", "scroll"), ("?", "back"), ("q", "quit")])
+  if ui.is_pressed(:escape) { app.is_reading_help = false }
+}
+
+fn puzzle_page(edit app: App, is_roomy: Bool) {
+  if app.work.finish() is some(end) {
+    account.show(app.work, end)
+    keys([
+      ("↑↓", "scroll"),
+      ("n", "next"),
+      ("p", "previous"),
+      ("u", "undo"),
+      ("?", "help"),
+      ("q", "quit"),
+    ])
+  } else {
+    board(edit app, is_roomy)
+  }
 
   if is_letter('u') { app.undo() }
   if is_letter('n') { app.next_puzzle() }
   if is_letter('p') { app.previous_puzzle() }
-  if is_letter('q') { ui.quit() }
 }
 
 fn heading(app: App) {
@@ -58,14 +84,15 @@ fn heading(app: App) {
     [
       Run { text: "Restore and Balance", style: bold },
       Run { text: "   Puzzle {app.number}" },
+      Run { text: "   {app.reached.size} of {Form.all.size} forms reached" },
       Run { text: "   seed {app.seed}", style: faint },
     ],
     wraps: false,
   )
 }
 
-fn board(edit app: App) {
-  lanes.show(app.work.current(), app.cursor, lane_rows)
+fn board(edit app: App, is_roomy: Bool) {
+  lanes.show(app.work.current(), app.cursor, if is_roomy { lane_rows } else { 0 })
   ui.column(height: :fill, gap: 1, () => {
     ui.text(words.sentence(words.of_equation(app.work.current())), style: Style { italic: true })
     ui.text(notice_text(app.notice, app.number), style: Style {
@@ -73,9 +100,10 @@ fn board(edit app: App) {
     })
   })
 
+  if is_roomy { guide.show_forms(app.reached) }
   ui.column(() => {
     keys([("←↑↓→", "point"), ("r", "restore"), ("b", "balance"), ("s", "scale"), ("u", "undo")])
-    keys([("h", "hint"), ("n", "next"), ("p", "previous"), ("q", "quit")])
+    keys([("h", "hint"), ("n", "next"), ("p", "previous"), ("?", "help"), ("q", "quit")])
   })
 
   if ui.is_pressed(:up) { app.move_cursor(-1) }

@@ -131,6 +131,32 @@ test "u goes back from the finish to the lanes" {
   expect screen_after("2xx = 18", "su").contains("▸2 squares")
 }
 
+test "the forms are listed, and one that's been reached stays marked" {
+  expect screen_after("2xx = 18", "").contains("◇ 2 squares equal numbers")
+  screen = screen_after("2xx = 18", "sn")
+  expect screen.contains("◆ 2 squares equal numbers") and screen.contains("1 of 6 forms reached")
+  expect screen.contains("◇ 6 roots and numbers equal squares")
+}
+
+test "help opens and closes, and no move is made behind it" {
+  var player = Player("2xx = 18")
+  expect player.press("?sn").contains("Restore (al-jabr)")
+  expect player.press(each("?", "\x1b")).contains("▸2 squares")
+}
+
+test "on a screen of 80 by 24, no words are cut off at any step" {
+  var player = Player { app: App(each(0..5), each(1..=30)), session: ui.Session.new((80, 24)) }
+  while moves.suggest(player.app.work.current()) is some(move) {
+    for keys in ["", "h"] {
+      screen = flowing(player.press(keys))
+      expect screen.contains(words.sentence(words.of_equation(player.app.work.current())))
+      expect screen.contains(notice_text(player.app.notice, player.app.number))
+    }
+
+    player.app.act(move.action)
+  }
+}
+
 test "n and p go through the puzzles, and stop at the ends" {
   expect screen_after(dividing_ten, "nnp").contains("Puzzle 8 ")
   expect screen_after(dividing_ten, "p".repeat(9)).contains("Puzzle 1 ")

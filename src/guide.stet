@@ -1,0 +1,62 @@
+// What a new player needs to know: the six forms to aim for, and the page of help.
+import extra/term_ui as ui
+import extra/tui { Style }
+import ./forms { Form }
+
+const simple_form_columns = 30
+
+const sections = [
+  (
+    "The game",
+    "In Baghdad around the year 820, al-Khwarizmi wrote algebra in words, and without negative numbers. He brought each problem to one of six forms, and had a recipe for each. Do the same, in as few moves as you can.",
+  ),
+  (
+    "Roots, squares and dirhams",
+    "The root is the unknown, and the square is the root times itself. Plain numbers are counted in dirhams, which are coins. An amount may fall short, as in \"ten dirhams less a root\", but nothing is ever less than nothing.",
+  ),
+  (
+    "r  Restore (al-jabr)",
+    "Point at a shortfall, and add it to both sides. Its own amount is made whole, and the other side grows. This move gave algebra its name.",
+  ),
+  (
+    "b  Balance (al-muqabala)",
+    "Point at an amount whose kind is on both sides, and take the smaller from both. Neither may have a shortfall under it.",
+  ),
+  (
+    "s  Scale",
+    "Point at the squares, and divide or multiply everything so that there's a single one. If there are no squares, make a single root.",
+  ),
+]
+
+// The three simple forms, beside the three that have three terms.
+pub fn show_forms(reached: Set<Form>) {
+  ui.row(() => {
+    ui.column(width: :fixed(simple_form_columns), () => {
+      for form in Form.all[..3] { show_form(form, reached.has(form)) }
+    })
+
+    ui.column(width: :fill, () => {
+      for form in Form.all[3..] { show_form(form, reached.has(form)) }
+    })
+  })
+}
+
+fn show_form(form: Form, is_reached: Bool) {
+  (mark, style) = if is_reached {
+    ("◆", Style { color: :green })
+  } else {
+    ("◇", Style { dim: true })
+  }
+
+  ui.label("{mark} {form.number()} {form.title}", style: style)
+}
+
+pub fn show_help() {
+  ui.scroll("help", () => {
+    for at, section in sections {
+      if at > 0 { ui.label("") }
+      ui.text(section.0, style: Style { bold: true })
+      ui.text(section.1)
+    }
+  })
+}
