@@ -13,7 +13,7 @@ data Tiles { pieces: Str, scrap: Str, color: Color }
 
 table tiles_of(kind: Kind) -> Tiles {
   :square => Tiles { pieces: "■", scrap: "▪", color: :cyan }
-  :root   => Tiles { pieces: "│║", scrap: "╷", color: :green }
+  :root   => Tiles { pieces: "|‖", scrap: "·", color: :green }
   :number => Tiles { pieces: "⡀⡄⡆⡇⣇⣧⣷⣿", scrap: "·", color: :yellow }
 }
 

@@ -93,13 +93,14 @@ fn heading(app: App) {
 
 fn board(edit app: App, is_roomy: Bool) {
   lanes.show(app.work.current(), app.cursor, if is_roomy { lane_rows } else { 0 })
-  ui.column(height: :fill, gap: 1, () => {
+
+  // If there's too little room, the sentence is cut short, since the lanes say the same.
+  ui.column(height: :fill, () => {
     ui.text(words.sentence(words.of_equation(app.work.current())), style: Style { italic: true })
-    ui.text(notice_text(app.notice, app.number), style: Style {
-      bold: app.notice is :refused(_) | :hint(_),
-    })
   })
 
+  is_urgent = app.notice is :refused(_) | :hint(_)
+  ui.text(notice_text(app.notice, app.number), style: Style { bold: is_urgent })
   if is_roomy { guide.show_forms(app.reached) }
   ui.column(() => {
     keys([("←↑↓→", "point"), ("r", "restore"), ("b", "balance"), ("s", "scale"), ("u", "undo")])

@@ -39,7 +39,7 @@ test "the lanes stand side by side, with a shortfall under its amount" {
   screen = screen_after(dividing_ten, "")
   expect screen.lines()[3..6] == [
     " │▸100 dirhams         ⣿⣿⣿⣿⣿⣿⣿⣿⣿⣿⣿⣿⡇ │ ══ │ 58 dirhams          ⣿⣿⣿⣿⣿⣿⣿⡄      │",
-    " │ └ less 20 roots     ║║║║║║║║║║    │    │                                   │",
+    " │ └ less 20 roots     ‖‖‖‖‖‖‖‖‖‖    │    │                                   │",
     " │ 2 squares           ■■            │    │                                   │",
   ]
   expect screen.contains("One hundred dirhams less twenty roots, and two squares equal fifty-eight")
@@ -71,6 +71,11 @@ test "the cursor stops at the ends of a lane" {
 test "a refused move says why, and changes nothing" {
   expect screen_after(dividing_ten, "b").contains("has a shortfall under it. Restore that first.")
   expect equation_after(dividing_ten, "rbs") == dividing_ten
+}
+
+test "on a small screen, the reason for a refusal is still whole" {
+  var player = Player("3 - xx + xx - x + 3x = xx - x + 4x", (44, 24))
+  expect flowing(player.press("r")).contains(refusal_text(:not_a_shortfall))
 }
 
 test "u takes back a step" {

@@ -71,7 +71,7 @@ pub fn of_roots(found: Solution) -> Text {
 pub fn of_working(standard: Standard, found: Solution) -> List<Text> {
   first = spell(found.roots[0])
   match found.working {
-    :by_roots => ["A square is as many roots as its root is long, so the root is {first}."]
+    :by_roots => ["The square is the root times itself, and also the root times {first}."]
     :by_square_root(square) => ["The square is {spell(square)}. Take its root: {first}."]
     :by_numbers => ["A single root stands against the number, so the root is {first}."]
     :by_halving(halving) =>

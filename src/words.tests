@@ -44,7 +44,7 @@ test "each move is told with its amount" {
 
 test "the recipes for the simple forms" {
   expect recipe("xx = 5x")
-    == ["A square is as many roots as its root is long, so the root is five.", "The root is five."]
+    == ["The square is the root times itself, and also the root times five.", "The root is five."]
   expect recipe("xx = 9") == ["The square is nine. Take its root: three.", "The root is three."]
   expect recipe("x = 4")
     == ["A single root stands against the number, so the root is four.", "The root is four."]
