@@ -126,8 +126,7 @@ proof fn quadratic_formula(a: Int, b: Int, c: Int, side: Int, top: Int, bottom: 
   spec second = top * (2 * a) - (-side - b) * bottom
   claim (sum == 0) == (first == 0 or second == 0)
 
-  prove 4 * a * sum == first * second
-  zero_product(4 * a, sum)
+  prove 4 * a * sum == first * second  // This is completing the square.
   zero_product(first, second)
 }
 
