@@ -2,6 +2,7 @@
 import sockets { FakeSignals }
 import system { FakeEnv, FakeLog, FakeStdin, FakeStdout }
 import unix { FakeTerminal }
+import extra/tui
 
 with Env = FakeEnv.new(),
   Log = FakeLog.new(),
@@ -17,6 +18,23 @@ test "q quits, and the terminal is put back" {
   Stdin.after(2s, "q")
   expect main() == 0 and Terminal.mode is :normal
   expect Stdout.out.contains("Restore and Balance") and Stdout.out.contains("Hint:")
+}
+
+test "the options choose the puzzle" {
+  run_as_written()
+  Env.arguments = ["--seed", "4821", "--puzzle", "19"]
+  Stdin.after(1s, "q")
+  expect main() == 0
+  var screen = tui.Pane.new(80, 24, 0)
+  _ = screen.push(Stdout.out.cut_bytes("\x1b[?1049l").0)  // up to where it leaves the screen
+  text = screen.frame(0).text()
+  expect text.contains("Puzzle 19 ") and text.contains("seed 4821")
+}
+
+test "there's no puzzle 0" {
+  run_as_written()
+  Env.arguments = ["--puzzle", "0"]
+  expect main() == 2 and Terminal.mode is :normal
 }
 
 test "Ctrl-C isn't a success" {
