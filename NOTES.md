@@ -14,3 +14,16 @@
 5. Every puzzle is built backward from a form, and I can finish it whatever moves I've made.
 6. The solutions that I'm shown are the puzzle's positive solutions, all of them.
 7. The account at the end tells the steps that I took, in my order.
+
+## Other rules
+- A restored shortfall joins the other lane's amount of its kind, if there is one, so a lane never has
+  two amounts of one kind.
+- Shortfalls nest one level deep, and are of another kind than the amount above them. They can't be
+  balanced or chosen for scaling, only restored.
+- Scaling is allowed before the other moves, though it may then have to be done again.
+- Zero doesn't count as a root, so "a square equals five roots" has just one. The fifth form may have two,
+  and both are shown.
+- A refused move says why, and doesn't count. Nor does a hint or a step that was undone, and the
+  account leaves them out.
+- Leaving a puzzle forgets its steps. A form that's been reached stays marked until the game ends.
+- Letter keys work in either case.
