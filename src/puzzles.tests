@@ -126,6 +126,20 @@ test "a seed repeats its puzzles, and another seed has others" {
   expect build(7, 20) == build(7, 20) and build(7, 20) != build(8, 20)
 }
 
+// A class may share a seed across machines and releases.
+test "a seed's puzzles stay the same" {
+  expect [1, 2, 3, 4, 5, 7, 13, 19].map(number => write(build(4821, number).start)) == [
+    "4x = 117 - xx",
+    "9x = xx + 2x",
+    "32x = 2xx + 126",
+    "xx - 8x + 27 = 36",
+    "26 - 2x = 22",
+    "279 - 16x + 3xx = 5xx - 27",
+    "28 + x - 3 + 1/3xx - x = 15 + 3 2/3x",
+    "8 1/2x - 1/3xx + 8 = 7x - 1 + 9 - x",
+  ]
+}
+
 test "in the first two rounds, no lane starts with an amount and a shortfall of one kind" {
   start = build(each(0..6), each(1..=12)).start
   for near in [start.left, start.right] {

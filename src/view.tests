@@ -11,9 +11,9 @@ const dividing_ten = "100 - 20x + 2xx = 58"
 
 type Player { app: App, session: ui.Session }
 
-fn Player.new(text: Str, size: (Int, Int) = (80, 24)) -> Player {
+fn Player.new(text: Str, size: (Int, Int) = (80, 24), over: Int = 1) -> Player {
   Player {
-    app: App { seed: 1, number: 7, work: Attempt(parse(text)) },
+    app: App { seed: 1, number: 7, work: Attempt(parse(text, over)) },
     session: ui.Session.new(size),
   }
 }
@@ -24,8 +24,8 @@ fn Player.press(edit self, keys: Str) -> Text {
   @session.render((edit provider) => with ui.View = edit provider { show(edit @app) }).text()
 }
 
-fn screen_after(text: Str, keys: Str) -> Text {
-  var player = Player(text)
+fn screen_after(text: Str, keys: Str, over: Int = 1) -> Text {
+  var player = Player(text, over: over)
   player.press(keys)
 }
 
@@ -43,6 +43,13 @@ test "the lanes stand side by side, with a shortfall under its amount" {
     " │ 2 squares           ■■            │    │                                   │",
   ]
   expect screen.contains("One hundred dirhams less twenty roots, and two squares equal fifty-eight")
+}
+
+test "a lane shows an amount's fraction" {
+  expect screen_after("23 - 2x = 3xx + x", "", over: 3).lines()[3..5] == [
+    " │▸7 2/3 dirhams       ⣷·            │ ══ │ 1 square            ■             │",
+    " │ └ less 2/3 root     ·             │    │ 1/3 root            ·             │",
+  ]
 }
 
 test "a narrow screen has one lane above the other" {
@@ -168,6 +175,13 @@ test "n and p go through the puzzles, and stop at the ends" {
   var last = App(1, Int.max_value())
   last.next_puzzle()
   expect last.number == Int.max_value()
+}
+
+test "n and p keep the class's seed" {
+  (keys, number) = each(("n", 8), ("p", 6), ("nnp", 8), ("hrnp", 7))
+  var player = Player { app: App(4821, 7), session: ui.Session.new((80, 24)) }
+  expect player.press(keys).contains("seed 4821")
+  expect player.app.work == App(4821, number).work
 }
 
 test "the cursor is on a term after any keys, on any screen" (

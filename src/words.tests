@@ -11,8 +11,8 @@ fn deed(text: Str, action: Action, at: Size, over: Int = 1) -> Text {
 }
 
 // The recipe, and then the answer.
-fn recipe(text: Str) -> List<Text> {
-  standard = forms.recognize(parse(text)) else panic("not a standard form")
+fn recipe(text: Str, over: Int = 1) -> List<Text> {
+  standard = forms.recognize(parse(text, over)) else panic("not a standard form")
   found = solution.solve(standard) else panic("no solution")
   of_working(standard, found) + [of_roots(found)]
 }
@@ -83,5 +83,32 @@ test "the recipe for the sixth form" {
     "Take the root of that: two and a half.",
     "Add half the roots: four.",
     "The root is four.",
+  ]
+}
+
+test "the simple recipes keep a root's fraction" {
+  expect recipe("2xx = 11x", over: 2) == [
+    "The square is the root times itself, and also the root times five and a half.",
+    "The root is five and a half.",
+  ]
+  expect recipe("4xx = 121", over: 4) == [
+    "The square is thirty and a quarter. Take its root: five and a half.",
+    "The root is five and a half.",
+  ]
+  expect recipe("2x = 11", over: 2) == [
+    "A single root stands against the number, so the root is five and a half.",
+    "The root is five and a half.",
+  ]
+}
+
+test "after a scaling, a recipe quotes the amounts that the player sees" {
+  expect recipe("3xx + 30x = 117", over: 3) == recipe("xx + 10x = 39")
+  expect recipe("6xx + 33 = 39x", over: 6) == [
+    "Halve the number of roots: three and a quarter.",
+    "Multiply that by itself: ten and nine sixteenths.",
+    "Take away the number, five and a half: five and one sixteenth.",
+    "Take the root of that: two and a quarter.",
+    "Take it from half the roots: one. Or add it to them: five and a half.",
+    "The root is one, or else five and a half.",
   ]
 }
