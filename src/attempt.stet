@@ -49,9 +49,9 @@ pub fn Attempt.undo(edit self) -> Bool {
 pub fn Attempt.finish(self) -> Finish? {
   claim (result is none) == (forms.recognize(@current()) is none)
 
-  // The roots are those of the equation that the player began with.
+  // The roots are those of the equation that the player began with, and the working is right.
   claim if result is some(end) {
-    solution.are_the_roots(end.standard, end.solution.roots) and every worth: Worth {
+    solution.is_right(end.standard, end.solution) and every worth: Worth {
       end.standard.is_level(worth.square, worth.root, worth.number) == (@start.tilt(worth) == 0)
     }
   }

@@ -39,3 +39,16 @@ pub Fraction is Shown {
 pub spec fn Fraction.is_ratio(self, top: Int, bottom: Int) -> Bool {
   @top * bottom == top * @bottom
 }
+
+pub spec fn Fraction.is_less_than(self, other: Fraction) -> Bool {
+  @top * other.bottom < other.top * @bottom
+}
+
+pub spec fn Fraction.is_square_of(self, side: Fraction) -> Bool {
+  @is_ratio(side.top * side.top, side.bottom * side.bottom)
+}
+
+// Whether this is `first` plus top / bottom. The top is negative for a difference.
+pub spec fn Fraction.is_sum(self, first: Fraction, top: Int, bottom: Int) -> Bool {
+  @is_ratio(first.top * bottom + top * first.bottom, first.bottom * bottom)
+}

@@ -1,5 +1,7 @@
 // Solves a standard form by al-Khwarizmi's recipe for it, keeping the working to show the player.
-import ./forms { Standard }
+part proofs/solution
+
+import ./forms { Form, Standard }
 import ./fraction { Fraction, Natural, Positive }
 
 // The forms with three terms are solved by halving the roots.
@@ -21,7 +23,7 @@ pub data Solution { working: Working, roots: List<Fraction> }
 
 // Returns none if no fraction solves the equation, which is never so for a puzzle.
 pub fn solve(standard: Standard) -> Solution? {
-  claim if result is some(found) { are_the_roots(standard, found.roots) }
+  claim if result is some(found) { is_right(standard, found) }
 
   match standard.form {
     :squares_equal_roots | :roots_equal_numbers => read_off(standard)
@@ -32,7 +34,7 @@ pub fn solve(standard: Standard) -> Solution? {
 
 fn read_off(standard: Standard) -> Solution {
   require standard.form is :squares_equal_roots | :roots_equal_numbers
-  claim are_the_roots(standard, result.roots)
+  claim is_right(standard, result)
 
   if standard.form is :squares_equal_roots {
     Solution { working: :by_roots, roots: [Fraction(standard.roots, standard.parts_per_whole)] }
@@ -43,7 +45,7 @@ fn read_off(standard: Standard) -> Solution {
 
 fn solve_by_square_root(standard: Standard) -> Solution? {
   require standard.form is :squares_equal_numbers
-  claim if result is some(found) { are_the_roots(standard, found.roots) }
+  claim if result is some(found) { is_right(standard, found) }
 
   whole = standard.parts_per_whole
   side = try exact_root(standard.numbers * whole)
@@ -62,7 +64,7 @@ fn solve_by_square_root(standard: Standard) -> Solution? {
 // Counting in half parts keeps every number of the recipe whole.
 fn solve_by_halving(standard: Standard) -> Solution? {
   require standard.form is not :squares_equal_roots | :squares_equal_numbers | :roots_equal_numbers
-  claim if result is some(found) { are_the_roots(standard, found.roots) }
+  claim if result is some(found) { is_right(standard, found) }
 
   Standard { form, roots: half, numbers, parts_per_whole } = standard
   whole = 2 * parts_per_whole
@@ -99,12 +101,21 @@ fn solve_by_halving(standard: Standard) -> Solution? {
     combined_root: Fraction(side, whole),
   }
 
+  proof halving_follows_the_recipe(standard, side, halving, roots)
   Solution { working: :by_halving(halving), roots }
 }
 
 fn exact_root(square: Natural) -> Natural? {
   side = square.isqrt()
   if side * side == square { side } else { none }
+}
+
+// What a right answer is, for the claims.
+
+pub spec fn is_right(standard: Standard, found: Solution) -> Bool {
+  are_the_roots(standard, found.roots)
+    and is_one_or_two_rising(found.roots)
+    and follows_the_recipe(standard, found)
 }
 
 // Each root is positive, and a positive fraction solves the equation just when it's one of them.
@@ -118,16 +129,53 @@ spec fn is_root(standard: Standard, top: Int, bottom: Int) -> Bool {
   standard.is_level(top * top, top * bottom, bottom * bottom)
 }
 
-proof fn quadratic_formula(a: Int, b: Int, c: Int, side: Int, top: Int, bottom: Int) {
-  require a > 0 and side * side == b * b - 4 * a * c
-
-  spec sum = a * (top * top) + b * (top * bottom) + c * (bottom * bottom)
-  spec first = top * (2 * a) - (side - b) * bottom
-  spec second = top * (2 * a) - (-side - b) * bottom
-  claim (sum == 0) == (first == 0 or second == 0)
-
-  prove 4 * a * sum == first * second  // This is completing the square.
-  zero_product(first, second)
+spec fn is_one_or_two_rising(roots: [Fraction]) -> Bool {
+  roots.size == 1 or (roots.size == 2 and roots[0].is_less_than(roots[1]))
 }
 
-proof fn zero_product(a: Int, b: Int) { claim (a * b == 0) == (a == 0 or b == 0) }
+// Each form has its own recipe, and each number in the working is what the recipe says it is.
+spec fn follows_the_recipe(standard: Standard, found: Solution) -> Bool {
+  (form, is_single) = (standard.form, found.roots.size == 1)
+  match found.working {
+    :by_roots => form is :squares_equal_roots and is_single
+    :by_numbers => form is :roots_equal_numbers and is_single
+    :by_square_root(square) => form is :squares_equal_numbers
+      and is_single
+      and square.is_ratio(standard.numbers, standard.parts_per_whole)
+    :by_halving(halving) => is_halving(standard, halving, found.roots)
+  }
+}
+
+spec fn is_halving(standard: Standard, halving: Halving, roots: [Fraction]) -> Bool {
+  standard.form is not :squares_equal_roots | :squares_equal_numbers | :roots_equal_numbers
+    and halving.half.is_ratio(standard.roots, 2 * standard.parts_per_whole)
+    and halving.half_squared.is_square_of(halving.half)
+    and halving.combined.is_sum(
+      halving.half_squared,
+      signed_number(standard),
+      standard.parts_per_whole,
+    )
+    and halving.combined.is_square_of(halving.combined_root)
+    and ends_at_the_roots(standard.form, halving, roots)
+}
+
+// The fifth form's recipe takes its number away, and the others add theirs.
+spec fn signed_number(standard: Standard) -> Int {
+  if standard.form is :squares_and_numbers_equal_roots {
+    -standard.numbers
+  } else {
+    standard.numbers
+  }
+}
+
+spec fn ends_at_the_roots(form: Form, halving: Halving, roots: [Fraction]) -> Bool {
+  (half, side) = (halving.half, halving.combined_root)
+  match form {
+    :squares_and_roots_equal_numbers =>
+      roots.size == 1 and roots[0].is_sum(side, -half.top, half.bottom)
+    :squares_and_numbers_equal_roots if halving.combined.top > 0 => roots.size == 2
+      and roots[0].is_sum(half, -side.top, side.bottom)
+      and roots[1].is_sum(half, side.top, side.bottom)
+    else => roots.size == 1 and roots[0].is_sum(half, side.top, side.bottom)
+  }
+}
