@@ -23,7 +23,7 @@ pub data Solution { working: Working, roots: List<Fraction> }
 
 // Returns none if no fraction solves the equation, which is never so for a puzzle.
 pub fn solve(standard: Standard) -> Solution? {
-  claim if result is some(found) { is_right(standard, found) }
+  claim if result is some(found) { is_right(standard, found) } else { has_no_root(standard) }
 
   match standard.form {
     :squares_equal_roots | :roots_equal_numbers => read_off(standard)
@@ -45,10 +45,14 @@ fn read_off(standard: Standard) -> Solution {
 
 fn solve_by_square_root(standard: Standard) -> Solution? {
   require standard.form is :squares_equal_numbers
-  claim if result is some(found) { is_right(standard, found) }
+  claim if result is some(found) { is_right(standard, found) } else { has_no_root(standard) }
 
   whole = standard.parts_per_whole
-  side = try exact_root(standard.numbers * whole)
+  side = exact_root(standard.numbers * whole) else {
+    proof roots_need_a_square(standard, standard.numbers * whole)
+    return none
+  }
+
   prove every top: Positive, bottom: Positive {
     is_root(standard, top, bottom) == (side * bottom == top * whole)
   } by {
@@ -64,14 +68,16 @@ fn solve_by_square_root(standard: Standard) -> Solution? {
 // Counting in half parts keeps every number of the recipe whole.
 fn solve_by_halving(standard: Standard) -> Solution? {
   require standard.form is not :squares_equal_roots | :squares_equal_numbers | :roots_equal_numbers
-  claim if result is some(found) { is_right(standard, found) }
+  claim if result is some(found) { is_right(standard, found) } else { has_no_root(standard) }
 
   Standard { form, roots: half, numbers, parts_per_whole } = standard
   whole = 2 * parts_per_whole
   change = 4 * parts_per_whole * numbers
   combined = half * half + if form is :squares_and_numbers_equal_roots { -change } else { change }
-  if combined < 0 { return none }
-  side = try exact_root(combined)
+  side = exact_root(combined) else {
+    proof roots_need_a_square(standard, combined)
+    return none
+  }
 
   // The signs that the terms would have if they were all on the square's side.
   spec b = if form is :squares_and_roots_equal_numbers { half } else { -half }
@@ -105,7 +111,8 @@ fn solve_by_halving(standard: Standard) -> Solution? {
   Solution { working: :by_halving(halving), roots }
 }
 
-fn exact_root(square: Natural) -> Natural? {
+fn exact_root(square: Int) -> Natural? {
+  if square < 0 { return none }
   side = square.isqrt()
   if side * side == square { side } else { none }
 }
@@ -123,6 +130,10 @@ pub spec fn are_the_roots(standard: Standard, roots: [Fraction]) -> Bool {
   (every root in roots { root.top > 0 }) and every top: Positive, bottom: Positive {
     is_root(standard, top, bottom) == any root in roots { root.is_ratio(top, bottom) }
   }
+}
+
+pub spec fn has_no_root(standard: Standard) -> Bool {
+  every top: Positive, bottom: Positive { not is_root(standard, top, bottom) }
 }
 
 spec fn is_root(standard: Standard, top: Int, bottom: Int) -> Bool {

@@ -82,3 +82,63 @@ proof fn added(
   require sum.is_ratio(first_parts + more_parts, whole)
   claim sum.is_sum(first, top, bottom)
 }
+
+// A root that's a fraction would make `square` the square of a fraction, and so of a whole number.
+proof fn roots_need_a_square(standard: Standard, square: Int) {
+  spec a = standard.parts_per_whole
+  spec b = if standard.form is :squares_and_roots_equal_numbers {
+    standard.roots
+  } else {
+    -standard.roots
+  }
+
+  require standard.form is not :squares_equal_roots | :roots_equal_numbers
+  require square
+    == if standard.form is :squares_equal_numbers {
+      a * standard.numbers
+    } else {
+      b * b + 4 * a * signed_number(standard)
+    }
+
+  require square <= Int.max_value()
+
+  spec side = max(square, 0).isqrt()
+
+  require side * side != square
+
+  claim has_no_root(standard)
+
+  prove every top: Positive, bottom: Positive { not is_root(standard, top, bottom) } by {
+    if standard.form is :squares_equal_numbers {
+      is_no_square(square, side, a * top, bottom)
+    } else {
+      completing_the_square(a, b, -signed_number(standard), top, bottom)
+      is_no_square(square, side, 2 * a * top + b * bottom, bottom)
+    }
+  }
+}
+
+proof fn completing_the_square(a: Int, b: Int, c: Int, top: Int, bottom: Int) {
+  spec side = 2 * a * top + b * bottom
+  claim if a * (top * top) + b * (top * bottom) + c * (bottom * bottom) == 0 {
+    side * side == (b * b - 4 * a * c) * (bottom * bottom)
+  }
+}
+
+// A number between two whole squares isn't the square of a fraction. If it were that of
+// top / bottom, it would also be that of a fraction with a smaller bottom, and so on forever.
+proof fn is_no_square(number: Int, side: Int, top: Int, bottom: Int) {
+  require bottom > 0
+  require number < 0 or (side >= 0 and side * side < number < (side + 1) * (side + 1))
+  claim top * top != number * (bottom * bottom)
+  decreases bottom
+
+  size = max(top, -top)
+  if number >= 0 and top * top == number * (bottom * bottom) {
+    prove size * size == number * (bottom * bottom)
+    prove (side * bottom) * (side * bottom) < size * size
+    prove size * size < ((side + 1) * bottom) * ((side + 1) * bottom)
+    prove side * bottom < size < (side + 1) * bottom
+    is_no_square(number, side, number * bottom - side * size, size - side * bottom)
+  }
+}
