@@ -51,6 +51,8 @@ pub fn Worth.of_kind(self, kind: Kind) -> Positive {
 pub fn Lane.find(self, kind: Kind) -> Size? { @piles.find_where(pile => pile.term.kind == kind) }
 
 pub fn Lane.mentions(self, kind: Kind) -> Bool {
+  claim result == (@amount(kind) + @lack(kind) > 0)
+
   @piles.any(pile => pile.term.kind == kind or pile.shortfalls.any(term => term.kind == kind))
 }
 
@@ -60,6 +62,10 @@ pub fn Lane.add(edit self, term: Term) {
   claim every worth: Worth {
     if (old self).is_positive(worth) { @is_positive(worth) }
   }
+
+  claim @differs_by(old self, term.kind, amount: term.parts, lack: 0)
+  claim @shortfall_count() == (old self).shortfall_count()
+  claim if (old self).is_tidy() { @is_tidy() }
 
   if @find(term.kind) is some(at) {
     @piles[at].term.parts += term.parts
@@ -82,6 +88,10 @@ pub fn Lane.take_away(edit self, at: Size, parts: Positive) {
     }
   }
 
+  claim @differs_by(old self, (old @piles)[at].term.kind, amount: -parts, lack: 0)
+  claim @shortfall_count() == (old self).shortfall_count()
+  claim if (old self).is_tidy() { @is_tidy() }
+
   if parts < @piles[at].term.parts { @piles[at].term.parts -= parts } else { _ = @piles.remove(at) }
 }
 
@@ -95,6 +105,10 @@ pub fn Lane.make_good(edit self, at: Size, shortfall: Size) -> Term {
   claim every worth: Worth {
     if (old self).is_positive(worth) { @is_positive(worth) }
   }
+
+  claim @differs_by(old self, result.kind, amount: 0, lack: -result.parts)
+  claim @shortfall_count() == (old self).shortfall_count() - 1
+  claim if (old self).is_tidy() { @is_tidy() }
 
   @piles[at].shortfalls.remove(shortfall)
 }
@@ -155,4 +169,45 @@ pub spec fn Lane.is_positive(self, worth: Worth) -> Bool {
 
 pub spec fn Equation.is_positive(self, worth: Worth) -> Bool {
   @left.is_positive(worth) and @right.is_positive(worth)
+}
+
+pub spec fn Term.parts_of(self, kind: Kind) -> Int {
+  if @kind == kind { @parts } else { 0 }
+}
+
+// How much of a kind the lane has, leaving its shortfalls aside.
+pub spec fn Lane.amount(self, kind: Kind) -> Int { @piles.sum(pile => pile.term.parts_of(kind)) }
+
+// How much of a kind the lane is short of.
+pub spec fn Lane.lack(self, kind: Kind) -> Int {
+  @piles.sum(pile => pile.shortfalls.sum(shortfall => shortfall.parts_of(kind)))
+}
+
+pub spec fn Lane.shortfall_count(self) -> Int { @piles.sum(pile => pile.shortfalls.size) }
+
+// One kind has changed by this much, and no other has.
+pub spec fn Lane.differs_by(self, before: Lane, changed: Kind, amount: Int, lack: Int) -> Bool {
+  every kind: Kind {
+    @amount(kind) == before.amount(kind) + (if kind == changed { amount } else { 0 })
+      and @lack(kind) == before.lack(kind) + (if kind == changed { lack } else { 0 })
+  }
+}
+
+// No two amounts are of one kind, and no shortfall is of the kind above it.
+pub spec fn Lane.is_tidy(self) -> Bool {
+  (every kind: Kind { @piles.count(pile => pile.term.kind == kind) <= 1 })
+    and every pile in @piles {
+      every shortfall in pile.shortfalls { shortfall.kind != pile.term.kind }
+    }
+}
+
+pub spec fn Equation.is_tidy(self) -> Bool { @left.is_tidy() and @right.is_tidy() }
+
+pub spec fn Equation.shortfall_count(self) -> Int {
+  @left.shortfall_count() + @right.shortfall_count()
+}
+
+// Whether this is exactly what the term comes to, in the equation's wholes.
+pub spec fn Quantity.is_term(self, term: Term, sides: Equation) -> Bool {
+  @kind == term.kind and @amount.is_ratio(term.parts, sides.parts_per_whole)
 }

@@ -1,5 +1,5 @@
 // The three moves: restoring a shortfall, balancing like terms, and scaling to a single square.
-import ./equation { Equation, Kind, Lane, Place, Quantity, Term, Worth }
+import ./equation { Equation, Kind, Lane, Pile, Place, Quantity, Side, Term, Worth }
 
 pub type Action = restore | balance | scale
 pub data Move { action: Action, place: Place }
@@ -34,6 +34,12 @@ pub fn make(before: Equation, move: Move) -> Step {
     }
   }
 
+  // A move is refused only for a reason that's true, and otherwise does what its name says.
+  claim fails == (refusal(before, move) is not none)
+  claim if fails Refusal(reason) { refusal(before, move) == reason }
+  claim if succeeds { carries_out(before, move, result) }
+  claim if succeeds and before.is_tidy() { result.after.is_tidy() }
+
   match move.action {
     :restore => restore(before, move.place)
     :balance => balance(before, move.place)
@@ -45,6 +51,7 @@ pub fn make(before: Equation, move: Move) -> Step {
 fn restore(before: Equation, place: Place) -> Step {
   require before.has_place(place)
   claim fails == (place.shortfall is none)
+  claim if succeeds { is_restoration(before, place, result) }
 
   at = place.shortfall else fail Refusal.not_a_shortfall
   var after = before
@@ -56,6 +63,7 @@ fn restore(before: Equation, place: Place) -> Step {
 // Al-muqabala: takes the smaller of two like terms from both sides.
 fn balance(before: Equation, place: Place) -> Step {
   require before.has_place(place)
+  claim if succeeds { is_balancing(before, place, result) }
 
   if place.shortfall is not none { fail Refusal.is_a_shortfall }
   near = before.lane(place.side).piles[place.pile]
@@ -78,6 +86,8 @@ fn scale(before: Equation, place: Place) -> Step {
   claim if succeeds {
     result.after.term_at(place).parts == result.after.parts_per_whole
   }
+
+  claim if succeeds { is_scaling(before, place, result) }
 
   if place.shortfall is not none { fail Refusal.is_a_shortfall }
   term = before.term_at(place)
@@ -119,4 +129,85 @@ pub fn fewest(start: Equation) -> Size {
   }
 
   count
+}
+
+// The rules of the moves, for the claims.
+
+pub spec fn refusal(sides: Equation, move: Move) -> Refusal? {
+  Move { action, place } = move
+  if action is :restore {
+    return if place.shortfall is none { :not_a_shortfall } else { none }
+  }
+
+  if place.shortfall is not none { return :is_a_shortfall }
+  near = sides.lane(place.side).piles.get(place.pile) else return none
+  if action is :balance {
+    far = like_term(sides, place.side, near.term.kind) else return :no_like_term
+    return if near.shortfalls.size + far.shortfalls.size > 0 { :is_diminished } else { none }
+  }
+
+  has_squares = square_parts(sides) > 0
+  if near.term.kind != (if has_squares { :square } else { :root }) { return :not_the_leading_kind }
+  if near.term.parts == sides.parts_per_whole { :already_single } else { none }
+}
+
+spec fn like_term(sides: Equation, side: Side, kind: Kind) -> Pile? {
+  sides.lane(side.other()).piles.first_where(pile => pile.term.kind == kind)
+}
+
+spec fn square_parts(sides: Equation) -> Int {
+  sides.left.amount(:square)
+    + sides.left.lack(:square)
+    + sides.right.amount(:square)
+    + sides.right.lack(:square)
+}
+
+pub spec fn carries_out(before: Equation, move: Move, step: Step) -> Bool {
+  before.has_place(move.place) and match move.action {
+    :restore => is_restoration(before, move.place, step)
+    :balance => is_balancing(before, move.place, step)
+    :scale => is_scaling(before, move.place, step)
+  }
+}
+
+// The chosen shortfall goes, the other lane gains as much, and the deed names it.
+spec fn is_restoration(before: Equation, place: Place, step: Step) -> Bool {
+  if not before.has_place(place) { return false }
+  at = place.shortfall else return false
+  (near, far, term) = (place.side, place.side.other(), before.term_at(place))
+  (after, host) = (step.after, before.lane(near).piles[place.pile])
+  step.deed is :restored(told)
+    and told.is_term(term, before)
+    and after.parts_per_whole == before.parts_per_whole
+    and after.lane(near).piles.get(place.pile) is some(pile)
+    and pile.term == host.term
+    and pile.shortfalls == host.shortfalls.without(at)
+    and after.lane(near).differs_by(before.lane(near), term.kind, amount: 0, lack: -term.parts)
+    and after.lane(far).differs_by(before.lane(far), term.kind, amount: term.parts, lack: 0)
+    and after.shortfall_count() == before.shortfall_count() - 1
+}
+
+// Each lane loses the smaller of the two like terms, and the deed names it.
+spec fn is_balancing(before: Equation, place: Place, step: Step) -> Bool {
+  if not before.has_place(place) { return false }
+  (near, after) = (before.term_at(place), step.after)
+  far = like_term(before, place.side, near.kind) else return false
+  smaller = if near.parts < far.term.parts { near } else { far.term }
+  step.deed is :balanced(told)
+    and told.is_term(smaller, before)
+    and after.parts_per_whole == before.parts_per_whole
+    and after.left.differs_by(before.left, smaller.kind, amount: -smaller.parts, lack: 0)
+    and after.right.differs_by(before.right, smaller.kind, amount: -smaller.parts, lack: 0)
+    and after.shortfall_count() == before.shortfall_count()
+}
+
+// Every term keeps its parts, the chosen one's now make a whole, and the deed names what it was.
+spec fn is_scaling(before: Equation, place: Place, step: Step) -> Bool {
+  if not before.has_place(place) { return false }
+  (term, after) = (before.term_at(place), step.after)
+  step.deed is :scaled(told)
+    and told.is_term(term, before)
+    and after.parts_per_whole == term.parts
+    and after.left == before.left
+    and after.right == before.right
 }
