@@ -1,7 +1,7 @@
 // A player's work on one puzzle: the steps so far, undo, and the finish.
 import ./equation { Equation, Worth }
 import ./forms { Standard }
-import ./moves { Move, Step }
+import ./moves { Move, Refusal, Step }
 import ./solution { Solution }
 
 pub type Attempt { pub readonly start: Equation, pub readonly steps: List<Step> = [] }
@@ -15,19 +15,33 @@ pub type Attempt { pub readonly start: Equation, pub readonly steps: List<Step> 
       if @start.is_positive(worth) { step.after.is_positive(worth) }
     }
   }
+  // The steps join up from the start, and each deed is what led from the equation before it.
+  claim every at, step in @steps {
+    any move: Move {
+      moves.carries_out(if at == 0 { @start } else { @steps[at - 1].after }, move, step)
+    }
+  }
 
 pub data Finish { standard: Standard, solution: Solution }
 
-pub fn Attempt.new(start: Equation) -> Attempt { Attempt { start } }
+pub fn Attempt.new(start: Equation) -> Attempt {
+  claim result.start == start and result.steps.is_empty()
+
+  Attempt { start }
+}
 
 pub fn Attempt.current(self) -> read Equation {
+  claim result == (@steps.last()?.after else @start)
+
   if @steps.is_empty() { @start } else { @steps[@steps.size - 1].after }
 }
 
-// Fails with a moves.Refusal.
+// Fails with a Refusal.
 pub fn Attempt.play(edit self, move: Move) {
   require @current().has_place(move.place)
   claim @start == old @start
+  claim fails == (moves.refusal((old self).current(), move) is not none)
+  claim if fails Refusal(reason) { moves.refusal((old self).current(), move) == reason }
   claim if fails { @steps == old @steps }
   claim if succeeds {
     @steps == old @steps + [moves.make((old self).current(), move)]
