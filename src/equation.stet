@@ -1,4 +1,6 @@
 // An equation: two lanes of squares, roots and numbers, with no negative amounts.
+part proofs/equation
+
 import ./fraction { Fraction, Positive }
 
 pub type Kind = square | root | number
@@ -32,6 +34,7 @@ pub fn Side.other(self) -> Side {
 
 pub fn Worth.at(root: Fraction) -> Worth {
   require root.top > 0
+  claim result.is_at(root)
 
   Worth {
     square: root.top * root.top,
@@ -171,6 +174,24 @@ pub spec fn Equation.is_positive(self, worth: Worth) -> Bool {
   @left.is_positive(worth) and @right.is_positive(worth)
 }
 
+// The square is the root times itself, so this is the worth at the root `@root / @number`.
+pub spec fn Worth.is_consistent(self) -> Bool { @square * @number == @root * @root }
+
+pub spec fn Worth.is_at(self, root: Fraction) -> Bool {
+  @is_consistent() and root.is_ratio(@root, @number)
+}
+
+pub spec fn Equation.is_solved_at(self, worth: Worth) -> Bool {
+  worth.is_consistent() and @tilt(worth) == 0
+}
+
+// These are positive, and are all the positive fractions that solve the equation.
+pub spec fn Equation.has_roots(self, roots: [Fraction]) -> Bool {
+  (every root in roots { root.top > 0 }) and every worth: Worth {
+    @is_solved_at(worth) == any root in roots { worth.is_at(root) }
+  }
+}
+
 pub spec fn Term.parts_of(self, kind: Kind) -> Int {
   if @kind == kind { @parts } else { 0 }
 }
@@ -184,6 +205,11 @@ pub spec fn Lane.lack(self, kind: Kind) -> Int {
 }
 
 pub spec fn Lane.shortfall_count(self) -> Int { @piles.sum(pile => pile.shortfalls.size) }
+
+// How much more of a kind the left lane comes to than the right.
+pub spec fn Equation.net(self, kind: Kind) -> Int {
+  (@left.amount(kind) - @left.lack(kind)) - (@right.amount(kind) - @right.lack(kind))
+}
 
 // One kind has changed by this much, and no other has.
 pub spec fn Lane.differs_by(self, before: Lane, changed: Kind, amount: Int, lack: Int) -> Bool {

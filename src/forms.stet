@@ -97,7 +97,7 @@ pub spec fn Standard.is_level(self, square: Int, root: Int, unit: Int) -> Bool {
   }
 }
 
-spec fn is_in_form(sides: Equation, form: Form) -> Bool {
+pub spec fn is_in_form(sides: Equation, form: Form) -> Bool {
   match form {
     :squares_equal_roots => has_sides(sides, [:square], [:root], :square)
     :squares_equal_numbers => has_sides(sides, [:square], [:number], :square)

@@ -52,3 +52,5 @@ pub spec fn Fraction.is_square_of(self, side: Fraction) -> Bool {
 pub spec fn Fraction.is_sum(self, first: Fraction, top: Int, bottom: Int) -> Bool {
   @is_ratio(first.top * bottom + top * first.bottom, first.bottom * bottom)
 }
+
+pub proof fn zero_product(a: Int, b: Int) { claim (a * b == 0) == (a == 0 or b == 0) }

@@ -1,9 +1,11 @@
 // Builds each puzzle backward: it starts from a standard form whose roots it has chosen, and undoes
 // a scaling, then balancings, then restorations.
+part proofs/puzzles
+
 import random { Rng }
 import ./equation { Equation, Kind, Lane, Pile, Side, Term, Worth }
 import ./forms { Form }
-import ./fraction { Fraction, Positive }
+import ./fraction { Fraction, Positive, zero_product }
 
 // `goal` is the standard form that `start` was built from, and `roots` are its solutions.
 pub data Puzzle { start: Equation, goal: Equation, roots: List<Fraction> }
@@ -95,22 +97,28 @@ fn attempt(form: Form, level: Level, edit rng: Rng) -> Puzzle? {
 
 // Chooses the root first, so that the solution is always a fraction.
 fn draw_goal(form: Form, has_halves: Bool, edit rng: Rng) -> (Equation, List<Fraction>) {
+  claim forms.is_in_form(result.0, form) and result.0.is_tidy()
+  claim result.1.size > 0 and result.0.has_roots(result.1)
+
   root = if has_halves { Fraction(rng.between(3, 16), 2) } else { Fraction(rng.between(2, 9), 1) }
   whole = root.bottom * root.bottom
   (square, root_parts) = (root.top * root.top, root.top * root.bottom)
   one_square = Term { kind: :square, parts: whole }
   var roots: List<Fraction> = [root]
+  spec var drawn = 0
   (left, right) = match form {
     :squares_equal_roots => (lane([one_square]), lane([roots_of(root_parts)]))
     :squares_equal_numbers => (lane([one_square]), lane([numbers_of(square)]))
     :roots_equal_numbers => (lane([roots_of(whole)]), lane([numbers_of(root_parts)]))
     :squares_and_roots_equal_numbers => {
       count = rng.between(1, 10)
+      spec drawn = count
       (lane([one_square, roots_of(count * whole)]), lane([numbers_of(square + count * root_parts)]))
     }
     :squares_and_numbers_equal_roots => {
       other = rng.between(1, 9)
       roots.push_unique(Fraction(other, 1))
+      spec drawn = other
       (
         lane([one_square, numbers_of(other * root_parts)]),
         lane([roots_of(root_parts + other * whole)]),
@@ -118,14 +126,23 @@ fn draw_goal(form: Form, has_halves: Bool, edit rng: Rng) -> (Equation, List<Fra
     }
     :roots_and_numbers_equal_squares => {
       count = rng.between(1, (root.top - 1) / root.bottom)  // less than the root
+      spec drawn = count
       (lane([roots_of(count * whole), numbers_of(square - count * root_parts)]), lane([one_square]))
     }
   }
 
-  (Equation { left, right, parts_per_whole: whole }, roots)
+  goal = Equation { left, right, parts_per_whole: whole }
+  proof drawn_roots(goal, form, root, drawn, roots)
+  (goal, roots)
 }
 
-fn lane(terms: [Term]) -> Lane { Lane { piles: terms.map(term => Pile { term }) } }
+fn lane(terms: [Term]) -> Lane {
+  claim every kind: Kind {
+    result.amount(kind) == terms.sum(term => term.parts_of(kind)) and result.lack(kind) == 0
+  }
+
+  Lane { piles: terms.map(term => Pile { term }) }
+}
 
 fn roots_of(parts: Positive) -> Term { Term { kind: :root, parts } }
 

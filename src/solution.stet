@@ -2,7 +2,7 @@
 part proofs/solution
 
 import ./forms { Form, Standard }
-import ./fraction { Fraction, Natural, Positive }
+import ./fraction { Fraction, Natural, Positive, zero_product }
 
 // The forms with three terms are solved by halving the roots.
 pub data Halving {

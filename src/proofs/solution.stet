@@ -12,8 +12,6 @@ proof fn quadratic_formula(a: Int, b: Int, c: Int, side: Int, top: Int, bottom: 
   zero_product(first, second)
 }
 
-proof fn zero_product(a: Int, b: Int) { claim (a * b == 0) == (a == 0 or b == 0) }
-
 // The code counts in half parts, and the recipe is about the fractions that the player reads.
 proof fn halving_follows_the_recipe(
   standard: Standard,
