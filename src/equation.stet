@@ -192,6 +192,22 @@ pub spec fn Equation.has_roots(self, roots: [Fraction]) -> Bool {
   }
 }
 
+// Whatever the root is worth, rational or not, both equations hold or neither does.
+pub spec fn Equation.has_solutions_of(self, other: Equation) -> Bool {
+  every worth: Worth { (@tilt(worth) == 0) == (other.tilt(worth) == 0) }
+}
+
+// Fit to play: some positive fraction solves it, not everything does, and at each solution every
+// amount is larger than its shortfalls.
+pub spec fn Equation.is_sound(self) -> Bool {
+  @is_tidy()
+    and (any worth: Worth { @is_solved_at(worth) })
+    and (any worth: Worth { @tilt(worth) != 0 })
+    and every worth: Worth {
+      if @is_solved_at(worth) { @is_positive(worth) }
+    }
+}
+
 pub spec fn Term.parts_of(self, kind: Kind) -> Int {
   if @kind == kind { @parts } else { 0 }
 }
@@ -225,6 +241,11 @@ pub spec fn Lane.is_tidy(self) -> Bool {
     and every pile in @piles {
       every shortfall in pile.shortfalls { shortfall.kind != pile.term.kind }
     }
+}
+
+pub spec fn Equation.has_no_shortfalls(self) -> Bool {
+  (every pile in @left.piles { pile.shortfalls.is_empty() })
+    and every pile in @right.piles { pile.shortfalls.is_empty() }
 }
 
 pub spec fn Equation.is_tidy(self) -> Bool { @left.is_tidy() and @right.is_tidy() }

@@ -53,6 +53,8 @@ table most_added(kind: Kind) -> Int {
 
 // The same seed and number always give the same puzzle.
 pub fn build(seed: Int, number: Positive) -> Puzzle {
+  claim result.is_built_from(form_of(seed, number))
+
   form = form_of(seed, number)
   var rng = random.stream(seed, number)
   loop {
@@ -70,6 +72,8 @@ fn form_of(seed: Int, number: Positive) -> Form {
 
 // Returns none if the amounts that it drew have no room for the level's shortfalls.
 fn attempt(form: Form, level: Level, edit rng: Rng) -> Puzzle? {
+  claim if result is some(puzzle) { puzzle.is_built_from(form) }
+
   (goal, roots) = draw_goal(form, level.has_halves, edit rng)
   var start = goal
   match level.scaling {
@@ -79,6 +83,9 @@ fn attempt(form: Form, level: Level, edit rng: Rng) -> Puzzle? {
   }
 
   for kind in rng.sample(Kind.all, level.like_terms) {
+    invariant start.has_solutions_of(goal) and start.is_tidy()
+    invariant every worth: Worth { start.is_positive(worth) }
+
     term = Term { kind, parts: rng.between(1, most_added(kind)) * start.parts_per_whole }
     start.left.add(term)
     start.right.add(term)
@@ -86,19 +93,35 @@ fn attempt(form: Form, level: Level, edit rng: Rng) -> Puzzle? {
 
   worths = roots.map(root => Worth.at(root))
   for _ in 0..level.shortfalls {
+    invariant start.has_solutions_of(goal) and start.is_tidy()
+    invariant every worth in worths { start.is_positive(worth) }
+
     start = try with_a_shortfall(start, worths, level.is_tangled, edit rng)
   }
 
-  rng.shuffle(edit start.left.piles)
-  rng.shuffle(edit start.right.piles)
+  shuffle(edit start.left, edit rng)
+  shuffle(edit start.right, edit rng)
   if rng.below(2) == 0 { swap(edit start.left, edit start.right) }
+  prove start.has_solutions_of(goal)
+  proof sound_at_its_roots(start, roots, worths)
   Puzzle { start, goal, roots }
+}
+
+fn shuffle(edit near: Lane, edit rng: Rng) {
+  claim every worth: Worth { near.value(worth) == (old near).value(worth) }
+  claim every worth: Worth {
+    if (old near).is_positive(worth) { near.is_positive(worth) }
+  }
+
+  claim if (old near).is_tidy() { near.is_tidy() }
+
+  rng.shuffle(edit near.piles)
 }
 
 // Chooses the root first, so that the solution is always a fraction.
 fn draw_goal(form: Form, has_halves: Bool, edit rng: Rng) -> (Equation, List<Fraction>) {
-  claim forms.is_in_form(result.0, form) and result.0.is_tidy()
-  claim result.1.size > 0 and result.0.has_roots(result.1)
+  claim forms.is_in_form(result.0, form) and result.0.is_tidy() and result.0.has_no_shortfalls()
+  claim 1 <= result.1.size <= 2 and result.0.has_roots(result.1)
 
   root = if has_halves { Fraction(rng.between(3, 16), 2) } else { Fraction(rng.between(2, 9), 1) }
   whole = root.bottom * root.bottom
@@ -148,13 +171,22 @@ fn roots_of(parts: Positive) -> Term { Term { kind: :root, parts } }
 
 fn numbers_of(parts: Positive) -> Term { Term { kind: :number, parts } }
 
-// The equation has no shortfalls yet.
 fn multiply(edit sides: Equation, factor: (Positive, Positive)) {
-  for side in Side.all {
-    for edit pile in sides.lane(side).piles { pile.term.parts *= factor.0 }
-  }
+  proved require sides.has_no_shortfalls() and sides.is_tidy()
+  claim sides.has_no_shortfalls() and sides.is_tidy() and sides.has_solutions_of(old sides)
 
+  multiply_lane(edit sides.left, factor.0)
+  multiply_lane(edit sides.right, factor.0)
   sides.parts_per_whole *= factor.1
+}
+
+fn multiply_lane(edit near: Lane, factor: Positive) {
+  proved require near.is_tidy() and every pile in near.piles { pile.shortfalls.is_empty() }
+  claim near.is_tidy() and every pile in near.piles { pile.shortfalls.is_empty() }
+  claim every worth: Worth { near.value(worth) == factor * (old near).value(worth) }
+
+  for edit pile in near.piles { pile.term.parts *= factor }
+  proof multiplied((old near).piles, near.piles, factor)
 }
 
 // Undoes a restoration: some or all of a pile leaves its lane, and becomes a shortfall under an
@@ -165,10 +197,25 @@ fn with_a_shortfall(
   is_tangled: Bool,
   edit rng: Rng,
 ) -> Equation? {
+  proved require sides.is_tidy()
+  claim if result is some(after) { can_replace(after, sides, worths) }
+
   var ways = List<List<Equation>>()
   for side in Side.all {
+    invariant every way in ways {
+      every after in way { can_replace(after, sides, worths) }
+    }
+
     for host, pile in sides.lane(side).piles {
+      invariant every way in ways {
+        every after in way { can_replace(after, sides, worths) }
+      }
+
       for source, far in sides.lane(side.other()).piles {
+        invariant every way in ways {
+          every after in way { can_replace(after, sides, worths) }
+        }
+
         kind = far.term.kind
         if kind == pile.term.kind or is_short_of(sides.lane(side), kind) { continue }
         if not is_tangled and sides.lane(side).find(kind) is not none { continue }
@@ -199,6 +246,14 @@ fn amounts_to_carry(pile: Pile, whole: Positive) -> List<Positive> {
 }
 
 fn carry(sides: Equation, side: Side, host: Size, source: Size, parts: Positive) -> Equation {
+  require host < sides.lane(side).piles.size and source < sides.lane(side.other()).piles.size
+  claim every worth: Worth { result.tilt(worth) == sides.tilt(worth) }
+  claim if sides.is_tidy()
+      and sides.lane(side).piles[host].term.kind
+        != sides.lane(side.other()).piles[source].term.kind {
+    result.is_tidy()
+  }
+
   var after = sides
   kind = sides.lane(side.other()).piles[source].term.kind
   after.lane(side.other()).take_away(source, parts)
@@ -219,3 +274,18 @@ fn outweighs_shortfalls(pile: Pile, worth: Worth) -> Bool {
 }
 
 fn pick<T: Copy>(items: [T], edit rng: Rng) -> T { items[rng.below(items.size)] }
+
+// What a puzzle has to be, for the claims.
+
+pub spec fn Puzzle.is_built_from(self, form: Form) -> Bool {
+  forms.is_in_form(@goal, form)
+    and @start.has_solutions_of(@goal)
+    and @start.has_roots(@roots)
+    and @start.is_sound()
+}
+
+spec fn can_replace(after: Equation, before: Equation, worths: [Worth]) -> Bool {
+  after.has_solutions_of(before)
+    and after.is_tidy()
+    and every worth in worths { after.is_positive(worth) }
+}

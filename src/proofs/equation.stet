@@ -44,3 +44,33 @@ proof fn terms_by_kinds(terms: [Term], worth: Worth) {
 
   if terms.size > 0 { terms_by_kinds(terms[..terms.size - 1], worth) }
 }
+
+// Two worths at one root differ only in their measure, so the same amounts are positive at both.
+pub proof fn measure_is_ignored(sides: Equation, root: Fraction, known: Worth, other: Worth) {
+  require known.is_at(root) and other.is_at(root) and sides.is_positive(known)
+  claim sides.is_positive(other)
+
+  prove known.root * other.number == other.root * known.number
+  prove known.square * other.number * (known.number * other.number)
+    == other.square * known.number * (known.number * other.number)
+  prove known.square * other.number == other.square * known.number
+  prove every pile in sides.left.piles { pile.value(other) > 0 } by {
+    pile_in_proportion(pile, known, other)
+  }
+
+  prove every pile in sides.right.piles { pile.value(other) > 0 } by {
+    pile_in_proportion(pile, known, other)
+  }
+}
+
+proof fn pile_in_proportion(pile: Pile, known: Worth, other: Worth) {
+  require known.root * other.number == other.root * known.number
+  require known.square * other.number == other.square * known.number
+  claim (pile.value(known) > 0) == (pile.value(other) > 0)
+
+  terms_by_kinds(pile.shortfalls, known)
+  terms_by_kinds(pile.shortfalls, other)
+  prove pile.value(known) * other.number == pile.value(other) * known.number by {
+    cases pile.term.kind
+  }
+}

@@ -86,3 +86,47 @@ proof fn same_ratio(value: Fraction, top: Int, bottom: Int, other_top: Int, othe
   require bottom > 0 and value.is_ratio(top, bottom)
   claim value.is_ratio(other_top, other_bottom) == (top * other_bottom == other_top * bottom)
 }
+
+proof fn multiplied(before: [Pile], after: [Pile], factor: Int) {
+  require after.size == before.size
+  require every at, pile in before {
+    pile.shortfalls.is_empty()
+      and after[at].shortfalls.is_empty()
+      and after[at].term.kind == pile.term.kind
+      and after[at].term.parts == pile.term.parts * factor
+  }
+
+  claim every worth: Worth {
+    after.sum(pile => pile.value(worth)) == factor * before.sum(pile => pile.value(worth))
+  }
+
+  claim every kind: Kind {
+    after.count(pile => pile.term.kind == kind) == before.count(pile => pile.term.kind == kind)
+  }
+
+  if before.size > 0 {
+    multiplied(before[..before.size - 1], after[..after.size - 1], factor)
+  }
+}
+
+proof fn sound_at_its_roots(sides: Equation, roots: [Fraction], worths: [Worth]) {
+  require sides.is_tidy()
+    and sides.has_roots(roots)
+    and 1 <= roots.size <= 2
+    and worths.size == roots.size
+  require every at, worth in worths { worth.is_at(roots[at]) and sides.is_positive(worth) }
+  claim sides.is_sound()
+
+  prove sides.is_solved_at(worths[0])
+
+  // Two roots can't be one, two and three.
+  prove not sides.is_solved_at(Worth { square: 1, root: 1, number: 1 })
+    or not sides.is_solved_at(Worth { square: 4, root: 2, number: 1 })
+    or not sides.is_solved_at(Worth { square: 9, root: 3, number: 1 })
+  prove every worth: Worth {
+    if sides.is_solved_at(worth) { sides.is_positive(worth) }
+  } by {
+    at = if worth.is_at(roots[0]) { 0 } else { 1 }
+    equation.measure_is_ignored(sides, roots[at], worths[at], worth)
+  }
+}
