@@ -1,6 +1,9 @@
 // A player's work on one puzzle: the steps so far, undo, and the finish.
+part proofs/attempt
+
 import ./equation { Equation, Worth }
 import ./forms { Standard }
+import ./fraction { Fraction }
 import ./moves { Move, Refusal, Step }
 import ./solution { Solution }
 
@@ -15,6 +18,8 @@ pub type Attempt { pub readonly start: Equation, pub readonly steps: List<Step> 
       if @start.is_positive(worth) { step.after.is_positive(worth) }
     }
   }
+  // The start is sound, as `new` requires, and so is every equation after it.
+  claim @start.is_sound() and every step in @steps { step.after.is_sound() }
   // The steps join up from the start, and each deed is what led from the equation before it.
   claim every at, step in @steps {
     any move: Move {
@@ -25,6 +30,7 @@ pub type Attempt { pub readonly start: Equation, pub readonly steps: List<Step> 
 pub data Finish { standard: Standard, solution: Solution }
 
 pub fn Attempt.new(start: Equation) -> Attempt {
+  proved require start.is_sound()
   claim result.start == start and result.steps.is_empty()
 
   Attempt { start }
@@ -32,6 +38,7 @@ pub fn Attempt.new(start: Equation) -> Attempt {
 
 pub fn Attempt.current(self) -> read Equation {
   claim result == (@steps.last()?.after else @start)
+  claim result.is_sound()
 
   if @steps.is_empty() { @start } else { @steps[@steps.size - 1].after }
 }
@@ -70,7 +77,15 @@ pub fn Attempt.finish(self) -> Finish? {
     }
   }
 
+  claim if result is some(end) { @start.has_roots(end.solution.roots) }
+
   standard = try forms.recognize(@current())
-  found = solution.solve(standard) else panic("a puzzle is built from roots that are fractions")
+  proof has_a_root(@current(), standard)
+  found = solution.solve(standard) else {
+    prove false  // No player gets here.
+    panic("a puzzle is built from roots that are fractions")
+  }
+
+  proof same_roots(@start, standard, found.roots)
   Finish { standard, solution: found }
 }

@@ -39,6 +39,7 @@ pub fn make(before: Equation, move: Move) -> Step {
   claim if fails Refusal(reason) { refusal(before, move) == reason }
   claim if succeeds { carries_out(before, move, result) }
   claim if succeeds and before.is_tidy() { result.after.is_tidy() }
+  claim if succeeds and before.is_sound() { result.after.is_sound() }
 
   match move.action {
     :restore => restore(before, move.place)

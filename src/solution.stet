@@ -136,7 +136,7 @@ pub spec fn has_no_root(standard: Standard) -> Bool {
   every top: Positive, bottom: Positive { not is_root(standard, top, bottom) }
 }
 
-spec fn is_root(standard: Standard, top: Int, bottom: Int) -> Bool {
+pub spec fn is_root(standard: Standard, top: Int, bottom: Int) -> Bool {
   standard.is_level(top * top, top * bottom, bottom * bottom)
 }
 
