@@ -134,16 +134,37 @@ pub fn Equation.term_at(self, place: Place) -> Term {
 
 // A lane's terms from top to bottom, with each pile's shortfalls right after it.
 pub fn Equation.places(self, side: Side) -> List<Place> {
+  claim every place: Place {
+    result.has(place) == (place.side == side and @has_place(place))
+  }
+
   var places = List<Place>()
   for at, pile in @lane(side).piles {
+    invariant every place: Place {
+      places.has(place) == (place.side == side and @has_place(place) and place.pile < at)
+    }
+
     places.push(Place { side, pile: at })
-    for shortfall in 0..pile.shortfalls.size { places.push(Place { side, pile: at, shortfall }) }
+    for shortfall in 0..pile.shortfalls.size {
+      invariant every place: Place {
+        places.has(place)
+          == (place.side == side
+            and @has_place(place)
+            and (place.pile < at or (place.pile == at and (place.shortfall else -1) < shortfall)))
+      }
+
+      places.push(Place { side, pile: at, shortfall })
+    }
   }
 
   places
 }
 
-pub fn Equation.all_places(self) -> List<Place> { @places(:left) + @places(:right) }
+pub fn Equation.all_places(self) -> List<Place> {
+  claim every place: Place { result.has(place) == @has_place(place) }
+
+  @places(:left) + @places(:right)
+}
 
 pub fn Equation.quantity(self, term: Term) -> Quantity {
   claim result.kind == term.kind

@@ -1,5 +1,8 @@
 // The three moves: restoring a shortfall, balancing like terms, and scaling to a single square.
+part proofs/moves
+
 import ./equation { Equation, Kind, Lane, Pile, Place, Quantity, Side, Term, Worth }
+import ./forms { Form }
 
 pub type Action = restore | balance | scale
 pub data Move { action: Action, place: Place }
@@ -108,9 +111,17 @@ pub fn leading_kind(sides: Equation) -> Kind {
 // The next move of a shortest way to finish, or none if there's nothing left to do. A balance
 // before a restoration may have to be repeated, as may a scaling before either, so they come last.
 pub fn suggest(sides: Equation) -> Move? {
+  claim if result is some(move) { is_first_allowed(sides, move) } else { is_stuck(sides) }
+
   places = sides.all_places()
-  for action in Action.all {
-    for place in places {
+  for rank, action in Action.all {
+    invariant every move: Move {
+      if Int(move.action) < rank { not is_allowed(sides, move) }
+    }
+
+    for at, place in places {
+      invariant every tried in places[..at] { not is_allowed(sides, Move { action, place: tried }) }
+
       move = Move { action, place }
       _ = make(sides, move) catch _ { continue }
       return move
@@ -122,17 +133,105 @@ pub fn suggest(sides: Equation) -> Move? {
 
 // How many moves the shortest way to finish takes.
 pub fn fewest(start: Equation) -> Size {
+  proved require start.is_sound()
+  claim terminates
+  claim result == moves_left(start)
+
   var sides = start, count = 0
   while suggest(sides) is some(move) {
+    invariant sides.is_sound() and count + moves_left(sides) == moves_left(start)
+    decreases moves_left(sides)
+
     step = make(sides, move) catch _ { panic("a suggested move is never refused") }
+    proof a_hint_saves_a_move(sides, move, step)
     sides = step.after
     count += 1
   }
 
+  proof stuck_only_when_finished(sides)
   count
 }
 
+// These three show that any sound equation can be finished, and that the hints are a shortest way.
+
+pub proof fn stuck_only_when_finished(sides: Equation) {
+  require sides.is_sound()
+  claim is_stuck(sides) == (moves_left(sides) == 0)
+  claim (moves_left(sides) == 0) == any form: Form { forms.is_in_form(sides, form) }
+
+  if is_stuck(sides) {
+    nothing_to_restore(sides)
+    nothing_to_balance(sides)
+    nothing_to_scale(sides)
+  }
+
+  if moves_left(sides) == 0 {
+    finished_is_in_form(sides)
+    finished_is_stuck(sides)
+  }
+
+  prove every form: Form {
+    if forms.is_in_form(sides, form) { moves_left(sides) == 0 }
+  } by {
+    in_form_is_finished(sides, form)
+  }
+}
+
+pub proof fn a_hint_saves_a_move(before: Equation, move: Move, step: Step) {
+  require before.is_tidy() and is_first_allowed(before, move) and carries_out(before, move, step)
+  claim moves_left(step.after) == moves_left(before) - 1
+
+  if move.action is not :restore {
+    nothing_to_restore(before)
+    like_terms_are_whole(before, move.place)
+  }
+
+  if move.action is :scale { nothing_to_balance(before) }
+  never_negative(before)
+}
+
+pub proof fn no_move_saves_more(before: Equation, move: Move, step: Step) {
+  require carries_out(before, move, step)
+  claim moves_left(step.after) >= moves_left(before) - 1
+}
+
 // The rules of the moves, for the claims.
+
+pub spec fn is_allowed(sides: Equation, move: Move) -> Bool {
+  sides.has_place(move.place) and refusal(sides, move) is none
+}
+
+// It's allowed, and no move of an earlier action is.
+pub spec fn is_first_allowed(sides: Equation, move: Move) -> Bool {
+  is_allowed(sides, move) and every other: Move {
+    if Int(other.action) < Int(move.action) { not is_allowed(sides, other) }
+  }
+}
+
+pub spec fn is_stuck(sides: Equation) -> Bool {
+  every move: Move { not is_allowed(sides, move) }
+}
+
+// A move for each shortfall, one for each kind that's then on both sides, and perhaps a scaling.
+pub spec fn moves_left(sides: Equation) -> Int {
+  claim result >= 0
+
+  sides.shortfall_count()
+    + Int(will_be_on_both_sides(sides, :square))
+    + Int(will_be_on_both_sides(sides, :root))
+    + Int(will_be_on_both_sides(sides, :number))
+    + Int(not will_be_single(sides))
+}
+
+spec fn will_be_on_both_sides(sides: Equation, kind: Kind) -> Bool {
+  sides.left.amount(kind) + sides.right.lack(kind) > 0
+    and sides.right.amount(kind) + sides.left.lack(kind) > 0
+}
+
+spec fn will_be_single(sides: Equation) -> Bool {
+  leading = if sides.net(:square) != 0 { sides.net(:square) } else { sides.net(:root) }
+  max(leading, -leading) == sides.parts_per_whole
+}
 
 pub spec fn refusal(sides: Equation, move: Move) -> Refusal? {
   Move { action, place } = move

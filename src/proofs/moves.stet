@@ -1,0 +1,170 @@
+part of moves
+
+spec fn is_restored(sides: Equation) -> Bool {
+  sides.has_no_shortfalls()
+    and sides.shortfall_count() == 0
+    and every kind: Kind { sides.left.lack(kind) == 0 and sides.right.lack(kind) == 0 }
+}
+
+spec fn is_balanced(sides: Equation) -> Bool {
+  every kind: Kind {
+    sides.left.amount(kind) == 0 or sides.right.amount(kind) == 0
+  }
+}
+
+spec fn allows_no(sides: Equation, action: Action) -> Bool {
+  every place: Place { not is_allowed(sides, Move { action, place }) }
+}
+
+proof fn nothing_to_restore(sides: Equation) {
+  require allows_no(sides, :restore)
+  claim is_restored(sides)
+
+  prove every side: Side {
+    every at, pile in sides.lane(side).piles {
+      is_allowed(sides, Move { action: :restore, place: Place { side, pile: at, shortfall: 0 } })
+        == (pile.shortfalls.size > 0)
+    }
+  }
+
+  prove every pile in sides.lane(:left).piles { pile.shortfalls.is_empty() }
+  prove every pile in sides.lane(:right).piles { pile.shortfalls.is_empty() }
+}
+
+proof fn nothing_to_balance(sides: Equation) {
+  require is_restored(sides) and allows_no(sides, :balance)
+  claim is_balanced(sides)
+
+  prove every kind: Kind {
+    sides.left.amount(kind) == 0 or sides.right.amount(kind) == 0
+  } by {
+    pile_of_a_kind(sides.left.piles, kind)
+    pile_of_a_kind(sides.right.piles, kind)
+    if sides.left.find(kind) is some(at) {
+      prove not is_allowed(sides, Move { action: :balance, place: Place { side: :left, pile: at } })
+    }
+  }
+}
+
+proof fn nothing_to_scale(sides: Equation) {
+  require sides.is_sound()
+    and is_restored(sides)
+    and is_balanced(sides)
+    and allows_no(sides, :scale)
+  claim moves_left(sides) == 0
+
+  never_negative(sides)
+  has_both_signs(sides)
+  kind: Kind = if square_parts(sides) > 0 { :square } else { :root }
+  side: Side = if sides.left.amount(kind) > 0 { :left } else { :right }
+  pile_of_a_kind(sides.lane(side).piles, kind)
+  if sides.lane(side).find(kind) is some(at) {
+    prove not is_allowed(sides, Move { action: :scale, place: Place { side, pile: at } })
+  }
+}
+
+proof fn finished_is_stuck(sides: Equation) {
+  require sides.is_tidy() and moves_left(sides) == 0
+  claim is_stuck(sides)
+
+  no_shortfall_is_left(sides)
+  never_negative(sides)
+  prove every move: Move { not is_allowed(sides, move) } by {
+    if sides.has_place(move.place) { like_terms_are_whole(sides, move.place) }
+  }
+}
+
+proof fn finished_is_in_form(sides: Equation) {
+  require sides.is_sound() and moves_left(sides) == 0
+  claim any form: Form { forms.is_in_form(sides, form) }
+
+  no_shortfall_is_left(sides)
+  has_both_signs(sides)
+  piles_of_each_kind(sides.left)
+  piles_of_each_kind(sides.right)
+  (squares, roots, numbers) = (sides.net(:square), sides.net(:root), sides.net(:number))
+  form: Form = match (squares, roots, numbers) {
+    (0, _, _) => :roots_equal_numbers
+    (_, 0, _) => :squares_equal_numbers
+    (_, _, 0) => :squares_equal_roots
+    _ if (squares > 0) == (roots > 0) => :squares_and_roots_equal_numbers
+    _ if (squares > 0) == (numbers > 0) => :squares_and_numbers_equal_roots
+    else => :roots_and_numbers_equal_squares
+  }
+
+  prove forms.is_in_form(sides, form) by { cases form }
+}
+
+proof fn in_form_is_finished(sides: Equation, form: Form) {
+  require sides.is_tidy() and forms.is_in_form(sides, form)
+  claim moves_left(sides) == 0 by { cases form }
+
+  prove sides.has_no_shortfalls() by { cases form }
+  prove is_restored(sides)
+
+  piles_of_each_kind(sides.left)
+  piles_of_each_kind(sides.right)
+}
+
+proof fn no_shortfall_is_left(sides: Equation) {
+  require moves_left(sides) == 0
+  claim is_restored(sides)
+
+  prove sides.left.shortfall_count() == 0 and sides.right.shortfall_count() == 0
+  prove sides.has_no_shortfalls()
+}
+
+// Lanes that are level at some root, but not at all of them, each have more of some kind.
+proof fn has_both_signs(sides: Equation) {
+  require sides.is_sound()
+  claim sides.net(:square) > 0 or sides.net(:root) > 0 or sides.net(:number) > 0
+  claim sides.net(:square) < 0 or sides.net(:root) < 0 or sides.net(:number) < 0
+
+  equation.tilt_by_kinds(sides)
+}
+
+// In tidy lanes, a pile and its like term are all that there is of their kind.
+proof fn like_terms_are_whole(sides: Equation, place: Place) {
+  require sides.is_tidy() and sides.has_place(place)
+
+  spec near = sides.lane(place.side).piles[place.pile].term
+  claim sides.lane(place.side).amount(near.kind) == near.parts
+  claim sides.lane(place.side.other()).amount(near.kind)
+    == (like_term(sides, place.side, near.kind)?.term.parts else 0)
+
+  pile_of_a_kind(sides.left.piles, near.kind)
+  pile_of_a_kind(sides.right.piles, near.kind)
+}
+
+proof fn never_negative(sides: Equation) {
+  claim every kind: Kind {
+    sides.left.amount(kind) >= 0 and sides.right.amount(kind) >= 0
+  }
+}
+
+proof fn piles_of_each_kind(near: Lane) {
+  require near.is_tidy()
+  claim is_whole_amount(near.piles, :square)
+    and is_whole_amount(near.piles, :root)
+    and is_whole_amount(near.piles, :number)
+
+  pile_of_a_kind(near.piles, :square)
+  pile_of_a_kind(near.piles, :root)
+  pile_of_a_kind(near.piles, :number)
+}
+
+// There's an amount of the kind just when there's a pile of it, and a lone pile is all of it.
+spec fn is_whole_amount(piles: [Pile], kind: Kind) -> Bool {
+  count = piles.count(pile => pile.term.kind == kind)
+  amount = piles.sum(pile => pile.term.parts_of(kind))
+  amount >= 0
+    and (amount > 0) == (count > 0)
+    and (count > 0) == (any pile in piles { pile.term.kind == kind })
+    and (count > 1 or every pile in piles { pile.term.kind != kind or pile.term.parts == amount })
+}
+
+proof fn pile_of_a_kind(piles: [Pile], kind: Kind) {
+  claim is_whole_amount(piles, kind)
+
+  if piles.size > 0 { pile_of_a_kind(piles[..piles.size - 1], kind) }
+}
