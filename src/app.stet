@@ -21,20 +21,49 @@ pub data App {
 }
 
 pub fn App.new(seed: Int, number: Positive) -> App {
+  claim result.is_at_start_of(seed, number)
+
   App { seed, number, work: Attempt(puzzles.build(seed, number).start) }
 }
 
 pub fn App.next_puzzle(edit self) {
+  claim if old @number < Int.max_value() {
+    @is_at_start_of(old @seed, old @number + 1)
+  } else {
+    identical(self, old self)
+  }
+
   if @number < Int.max_value() { @open(@number + 1) }
 }
 
 pub fn App.previous_puzzle(edit self) {
+  claim if old @number > 1 {
+    @is_at_start_of(old @seed, old @number - 1)
+  } else {
+    identical(self, old self)
+  }
+
   if @number > 1 { @open(@number - 1) }
 }
 
-fn App.open(edit self, number: Positive) { self = App { ..App(@seed, number), reached: @reached } }
+fn App.open(edit self, number: Positive) {
+  claim @is_at_start_of(old @seed, number) and identical(@reached, old @reached)
+
+  self = App { ..App(@seed, number), reached: @reached }
+}
 
 pub fn App.act(edit self, action: Action) {
+  claim @is_same_puzzle(old self)
+
+  // The move at the cursor is added to the steps, or else it's refused and they stay as they were.
+  claim match moves.refusal((old @work).current(), Move { action, place: old @cursor }) {
+    some(reason) => @work == old @work and @notice == :refused(reason)
+    none => @work.steps is [.., step]
+      and @work.steps == (old @work).steps + [step]
+      and moves.carries_out((old @work).current(), Move { action, place: old @cursor }, step)
+      and @notice == :did(step.deed)
+  }
+
   row = @cursor_row()
   @work.play(Move { action, place: @cursor }) catch refusal {
     @notice = :refused(refusal)
@@ -47,6 +76,9 @@ pub fn App.act(edit self, action: Action) {
 }
 
 pub fn App.undo(edit self) {
+  claim @is_same_puzzle(old self)
+  claim @work.steps == (old @work).steps[..max((old @work).steps.size - 1, 0)]
+
   row = @cursor_row()
   @notice = if @work.undo() { :undid } else { :nothing_to_undo }
   @point_at(@cursor.side, row)
@@ -54,14 +86,27 @@ pub fn App.undo(edit self) {
 
 // Points at the term to move next, and leaves the move to the player.
 pub fn App.hint(edit self) {
+  claim @is_same_puzzle(old self) and @work == old @work
+  claim moves.is_stuck(@work.current())
+    or (@notice is :hint(action)
+      and moves.is_first_allowed(@work.current(), Move { action, place: @cursor }))
+
   move = moves.suggest(@work.current()) else return
   @cursor = move.place
   @notice = :hint(move.action)
 }
 
-pub fn App.move_cursor(edit self, rows: Int) { @point_at(@cursor.side, @cursor_row() + rows) }
+pub fn App.move_cursor(edit self, rows: Int) {
+  claim @is_same_puzzle(old self) and @work == old @work
 
-pub fn App.cross_to(edit self, side: Side) { @point_at(side, @cursor_row()) }
+  @point_at(@cursor.side, @cursor_row() + rows)
+}
+
+pub fn App.cross_to(edit self, side: Side) {
+  claim @is_same_puzzle(old self) and @work == old @work
+
+  @point_at(side, @cursor_row())
+}
 
 fn App.cursor_row(self) -> Size {
   @work.current().places(@cursor.side).find(@cursor) else panic("the cursor is on a term")
@@ -72,4 +117,17 @@ fn App.cursor_row(self) -> Size {
 fn App.point_at(edit self, side: Side, row: Int) {
   places = @work.current().places(side)
   @cursor = places[row.clamp(0, places.size - 1)]
+}
+
+// Which puzzle the player is on, for the claims.
+
+pub spec fn App.is_at_start_of(self, seed: Int, number: Positive) -> Bool {
+  @seed == seed
+    and @number == number
+    and @work.start == puzzles.build(seed, number).start
+    and @work.steps.is_empty()
+}
+
+pub spec fn App.is_same_puzzle(self, before: App) -> Bool {
+  @seed == before.seed and @number == before.number and @work.start == before.work.start
 }
