@@ -1,3 +1,5 @@
+import ./reading { ratio, read_number }
+
 test "whole numbers" {
   expect [0, 7, 19, 20, 39, 99].map(number => cardinal(number))
     == ["nothing", "seven", "nineteen", "twenty", "thirty-nine", "ninety-nine"]
@@ -31,4 +33,17 @@ test "no two amounts have the same words" {
       expect meanings.get_or_insert(spell(value), value) == value
     }
   }
+}
+
+test "small amounts read back from their words" {
+  for bottom in 1..=130 {
+    for top in [1, 2, 3, bottom - 1, bottom + 1, 7 * bottom + 5, bottom * bottom] {
+      expect read_number(spell(Fraction(top, bottom))) == ratio(top, bottom)
+    }
+  }
+}
+
+test "any amount reads back from its words" (whole: u16, top: u16, bottom: u16) {
+  (parts, parts_per_whole) = (Int(whole) * (Int(bottom) + 1) + top, Int(bottom) + 1)
+  expect read_number(spell(Fraction(parts, parts_per_whole))) == ratio(parts, parts_per_whole)
 }

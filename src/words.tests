@@ -1,6 +1,8 @@
 import ./forms
 import ./moves { Action, Move }
 import ./notation { parse }
+import ./puzzles
+import ./reading { read_equation, rows_of }
 import ./solution
 
 fn said(text: Str, over: Int = 1) -> Text { of_equation(parse(text, over)) }
@@ -29,6 +31,15 @@ test "it's clear where a shortfall ends" {
     == "one hundred dirhams less twenty roots, and two squares equal fifty-eight dirhams"
   expect said("20 - x - xx = 8")
     == "twenty dirhams less a root and less a square equal eight dirhams"
+}
+
+test "a puzzle reads back from its sentence, in parts of any size" (
+  seed: Int,
+  number: u8,
+  over: u8,
+) {
+  sides = Equation { ..puzzles.build(seed, Int(number) + 1).start, parts_per_whole: Int(over) + 1 }
+  expect read_equation(of_equation(sides)) == rows_of(sides)
 }
 
 test "each move is told with its amount" {
