@@ -1,0 +1,246 @@
+// Plays whole games by the keys, and checks what's on the screen with a student's own arithmetic.
+import extra/term_ui as ui
+import ./app { App }
+import ./equation { Kind, Side }
+import ./reading {
+  Ratio, Row, ratio, read_equation, read_kind, read_number, read_quantity, rows_of,
+}
+import ./view
+
+// Tall enough for the whole account.
+const screen_size = (80, 100)
+
+type Key = up | down | left | right | restore | balance | scale | undo | hint
+type Keys = List<Key> where it.size <= 20
+
+table typed(key: Key) -> Str {
+  :up      => "\x1b[A"
+  :down    => "\x1b[B"
+  :left    => "\x1b[D"
+  :right   => "\x1b[C"
+  :restore => "r"
+  :balance => "b"
+  :scale   => "s"
+  :undo    => "u"
+  :hint    => "h"
+}
+
+// A move that the student saw happen: the lanes before it, and the term that was pointed at.
+data Noted { key: Key, before: List<Row>, chosen: Row }
+
+type Student { app: App, session: ui.Session, screen: Text = "", notes: List<Noted> = [] }
+
+fn Student.look(edit self) {
+  @screen =
+    @session.render((edit provider) => with ui.View = edit provider { view.show(edit @app) }).text()
+  rows = read_lanes(@screen).0
+  expect rows == rows_of(@app.work.current())
+  if not @is_finished() {
+    sentence = between(flowing(@screen), "╯ ╰", ".").cut_text("╯ ").1 else panic("no sentence")
+    expect read_equation(sentence.lower_ascii()) == rows
+  }
+}
+
+fn Student.is_finished(self) -> Bool { @screen.contains("Your steps") }
+
+fn Student.press(edit self, key: Key) {
+  (before, chosen) = read_lanes(@screen)
+  @session.send_keys(typed(key))
+  @look()
+  if key is :undo {
+    expect read_lanes(@screen).0 == (@notes.pop()?.before else before)
+  } else if read_lanes(@screen).0 != before {
+    @notes.push(Noted { key, before, chosen: chosen else panic("no term was pointed at") })
+  }
+}
+
+fn Student.follow_hints(edit self) {
+  while not @is_finished() {
+    @press(:hint)
+    letter = between(flowing(@screen), "Press ", " to")
+    count = @notes.size
+    @press(Key.all.first_where(key => typed(key) == letter) else panic("{letter} isn't a key"))
+    expect @notes.size == count + 1
+  }
+}
+
+fn flowing(screen: Str) -> Text { screen.words().list().join(" ") }
+
+fn between(text: Str, opening: Str, closing: Str) -> Text {
+  (_, some(rest)) = text.cut_text(opening) else panic("there's no {opening} in {text}")
+  rest.cut_text(closing).0
+}
+
+// The terms in both lanes, and the one that's pointed at.
+fn read_lanes(screen: Str) -> (List<Row>, Row?) {
+  var rows = List<Row>(), chosen: Row? = none
+  for (side, column) in [(Side.left, 1), (Side.right, 3)] {
+    for line in screen.lines() {
+      cell = line.split_text("│").get(column) else continue
+      if cell.is_blank() { continue }
+      row = read_row(side, cell.trim_prefix("▸"))
+      rows.push(row)
+      if cell.starts_with("▸") { chosen = row }
+    }
+  }
+
+  (rows, chosen)
+}
+
+// Such as "└ less 7 2/3 dirhams ⣷·".
+fn read_row(side: Side, cell: Str) -> Row {
+  var amount = ratio(0)
+  for word in (cell.cut_text("less ").1 else cell).words() {
+    if read_kind(word) is some(kind) {
+      return Row { side, is_shortfall: cell.contains("less "), amount, kind }
+    }
+
+    (top, bottom) = word.cut('/')
+    amount = amount.plus(ratio(read_digits(top), read_digits(bottom else "1")))
+  }
+
+  panic("{cell} has no kind")
+}
+
+fn read_digits(text: Str) -> Int { text.to_int() else panic("{text} isn't a number") }
+
+// Each step is told in its place, with the amount that was moved and the lanes that it left.
+fn check_account(text: Str, notes: [Noted], last: [Row]) {
+  expect read_equation(between(text, "At the start, ", ".")) == notes[0].before
+  expect between(text, "Your steps (", " move") == "{notes.size}"
+  steps = between(text, "At the start, ", "The solution").split_text(". You ")[1..]
+  expect steps.size == notes.size
+  for at, note in notes {
+    check_deed(steps[at], note)
+    expect read_equation(between(steps[at], "Then ", "."))
+      == if at + 1 < notes.size { notes[at + 1].before[..] } else { last }
+  }
+}
+
+fn check_deed(told: Str, note: Noted) {
+  Row { amount, kind, .. } = note.chosen
+  match note.key {
+    :restore =>
+      expect read_quantity(between(told, "restored the shortfall of ", ",")) == (amount, kind)
+    :balance => {
+      like = note.before.filter(row => row.kind == kind and not row.is_shortfall)
+      smaller = if like[0].amount.is_over(like[1].amount) { like[1] } else { like[0] }
+      expect read_quantity(between(told, "balanced the sides, taking ", " from"))
+        == (smaller.amount, kind)
+    }
+    :scale if amount.is_over(ratio(1)) => {
+      expect read_quantity(between(told, "reduced ", " to one")) == (amount, kind)
+      expect read_number(between(told, "dividing everything by ", ".")) == amount
+    }
+    :scale => {
+      expect read_quantity(between(told, "completed ", " to a whole")) == (amount, kind)
+      expect read_number(between(told, "multiplying everything by ", ".")).times(amount) == ratio(1)
+    }
+    else => panic("{note.key} changed the lanes")
+  }
+}
+
+fn lane_worth(rows: [Row], side: Side, root: Ratio) -> Ratio {
+  var total = ratio(0)
+  for row in rows.filter(row => row.side == side) {
+    worth = match row.kind {
+      :square => row.amount.times(root).times(root)
+      :root => row.amount.times(root)
+      :number => row.amount
+    }
+
+    total = if row.is_shortfall { total.minus(worth) } else { total.plus(worth) }
+  }
+
+  total
+}
+
+// Every puzzle's roots are among these.
+fn roots_by_trial(rows: [Row]) -> List<Ratio> {
+  List
+    .filled_by(40, at => ratio(at + 1, 2))
+    .filter(root => lane_worth(rows, :left, root) == lane_worth(rows, :right, root))
+}
+
+// The title names the kinds in each lane. Returns the form's number.
+fn read_form(text: Str, last: [Row]) -> Int {
+  (number, some(title)) = between(text, "Form ", ".").cut_text(": ") else panic("no title")
+  named = title.replace("numbers", "dirhams")
+    .split_text(" equal ")
+    .map(names => Set.of(names.words().filter_map(word => read_kind(word))))
+  shown = Side.all.map(side => Set.of(last.filter(row => row.side == side).map(row => row.kind)))
+  expect named == shown or named == shown.reversed()
+  read_digits(number)
+}
+
+fn amount_of(rows: [Row], kind: Kind) -> Ratio {
+  rows.first_where(row => row.kind == kind)?.amount else panic("there's no {kind}")
+}
+
+// Works the recipe out from the last lanes, and finds each of its numbers on the screen.
+fn check_recipe(text: Str, form: Int, last: [Row], roots: [Ratio]) {
+  match form {
+    1 => expect read_number(between(text, "also the root times ", ".")) == roots[0]
+    2 => {
+      expect read_number(between(text, "The square is ", ".")) == amount_of(last, :number)
+      expect read_number(between(text, "Take its root: ", ".")) == roots[0]
+    }
+    3 => expect read_number(between(text, "so the root is ", ".")) == roots[0]
+    else => check_halving(text, form, last, roots)
+  }
+}
+
+fn check_halving(text: Str, form: Int, last: [Row], roots: [Ratio]) {
+  (half, number) = (amount_of(last, :root).over(ratio(2)), amount_of(last, :number))
+  expect read_number(between(text, "Halve the number of roots: ", ".")) == half
+  expect read_number(between(text, "Multiply that by itself: ", ".")) == half.times(half)
+  combined = if form == 5 { half.times(half).minus(number) } else { half.times(half).plus(number) }
+  change = if form == 5 { "Take away" } else { "Add" }
+  expect between(text, "{change} the number, ", ".").split_text(": ").map(part => read_number(part))
+    == [number, combined]
+  if combined == ratio(0) {
+    expect roots == [half] and read_number(between(text, "just half the roots: ", ".")) == half
+    return
+  }
+
+  side = read_number(between(text, "Take the root of that: ", "."))
+  expect side.times(side) == combined
+  endings: List<(Str, Ratio)> = match form {
+    4 => [("Take away half the roots: ", side.minus(half))]
+    5 => [
+      ("Take it from half the roots: ", half.minus(side)),
+      ("Or add it to them: ", half.plus(side)),
+    ]
+    else => [("Add half the roots: ", side.plus(half))]
+  }
+
+  expect endings.map(ending => ending.1) == roots
+  expect endings.map(ending => read_number(between(text, ending.0, "."))) == roots
+}
+
+// Presses these keys, follows the hints to the end, and checks the last page.
+fn check_game(seed: Int, number: Int, keys: [Key]) {
+  var student = Student { app: App(seed, number), session: ui.Session.new(screen_size) }
+  student.look()
+  for key in keys { student.press(key) }
+  student.follow_hints()
+
+  (text, last) = (flowing(student.screen), read_lanes(student.screen).0)
+  roots = between(text, "The root is ", ".").split_text(", or else ").map(root => read_number(root))
+  expect roots == roots_by_trial(student.notes[0].before)
+  check_account(text, student.notes, last)
+  check_recipe(text, read_form(text, last), last, roots)
+}
+
+test "a game played by the hints shows only what's true" {
+  check_game(each(0..3), each(1..=30), [])
+}
+
+test "so does one with early scalings and a step taken back" {
+  sweep = [Key.scale, :down, :scale, :down, :scale, :down, :scale]
+  check_game(4821, each(7..=30), sweep + [Key.hint, :restore, :undo, :right] + sweep)
+}
+
+test "so does one with any keys" (seed: Int, number: u8, keys: Keys) {
+  check_game(seed, Int(number) + 1, keys)
+}
