@@ -15,9 +15,16 @@ test "q quits, and the terminal is put back" {
   // If the q were lost, the program would rightly keep running.
   run_as_written()
   Stdin.after(1s, "h")
-  Stdin.after(2s, "q")
+  Stdin.after(2s, each("q", "Q"))
   expect main() == 0 and Terminal.mode is :normal
   expect Stdout.out.contains("Restore and Balance") and Stdout.out.contains("Hint:")
+}
+
+// What was on the screen just before the program left it.
+fn last_screen() -> Text {
+  var screen = tui.Pane.new(80, 24, 0)
+  _ = screen.push(Stdout.out.cut_bytes("\x1b[?1049l").0)
+  screen.frame(0).text()
 }
 
 test "the options choose the puzzle" {
@@ -25,10 +32,9 @@ test "the options choose the puzzle" {
   Env.arguments = ["--seed", "4821", "--puzzle", "19"]
   Stdin.after(1s, "q")
   expect main() == 0
-  var screen = tui.Pane.new(80, 24, 0)
-  _ = screen.push(Stdout.out.cut_bytes("\x1b[?1049l").0)  // up to where it leaves the screen
-  text = screen.frame(0).text()
+  text = last_screen()
   expect text.contains("Puzzle 19 ") and text.contains("seed 4821")
+  expect text.contains("▸8 1/2 roots") and text.contains("└ less 1/3 square")
 }
 
 test "there's no puzzle 0" {

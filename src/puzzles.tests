@@ -122,6 +122,13 @@ test "the first three puzzles take one move each, and later ones take more" {
     == [1, 1, 1, 2, 3, 4, 5, 6]
 }
 
+test "fractional factors come in at puzzle 13, and fractional roots at 19" {
+  number = each(1..=24)
+  built = List.filled_by(40, seed => build(seed, number))
+  expect built.any(puzzle => puzzle.start.parts_per_whole > 1) == (number >= 13)
+  expect built.any(puzzle => puzzle.roots.any(root => root.bottom > 1)) == (number >= 19)
+}
+
 test "a seed repeats its puzzles, and another seed has others" {
   expect build(7, 20) == build(7, 20) and build(7, 20) != build(8, 20)
 }

@@ -52,6 +52,11 @@ test "a lane shows an amount's fraction" {
   ]
 }
 
+test "two shortfalls hang under one amount" {
+  screen = screen_after("40 - 3x - 2xx = 5", "", over: 2)
+  expect screen.contains("│ ├ less 1 1/2 roots ") and screen.contains("│ └ less 1 square ")
+}
+
 test "a narrow screen has one lane above the other" {
   var player = Player(dividing_ten, (40, 24))
   screen = player.press("")
@@ -59,6 +64,7 @@ test "a narrow screen has one lane above the other" {
     term => screen.contains(term)
   )
   expect not screen.lines().any(line => line.contains("100") and line.contains("58"))
+  expect screen.contains("▸100 dirhams") and player.press(right).contains("▸58 dirhams")
 }
 
 test "the keys move the term at the cursor" {
@@ -80,6 +86,23 @@ test "a refused move says why, and changes nothing" {
   expect equation_after(dividing_ten, "rbs") == dividing_ten
 }
 
+test "each refusal has its own reason" {
+  (text, keys, reason) = each(
+    (dividing_ten, "r", "Only a shortfall can be restored."),
+    (dividing_ten, "{down}b", "A shortfall is something missing"),
+    (dividing_ten, "{down}{down}b", "The other side has no amount of this kind"),
+    (dividing_ten, "s", "Scale the squares."),
+    ("xx + 5 = 14", "s", "a single one already."),
+  )
+  expect screen_after(text, keys).contains(reason)
+}
+
+test "letter keys work in either case" {
+  keys = each("h", "hr", "hru", "hrb", "{down}{down}s", "n", "p")
+  expect screen_after(dividing_ten, keys.upper_ascii()) == screen_after(dividing_ten, keys)
+  expect screen_after(dividing_ten, keys) != screen_after(dividing_ten, "")
+}
+
 test "on a small screen, the reason for a refusal is still whole" {
   var player = Player("3 - xx + xx - x + 3x = xx - x + 4x", (44, 24))
   expect flowing(player.press("r")).contains(refusal_text(:not_a_shortfall))
@@ -87,6 +110,7 @@ test "on a small screen, the reason for a refusal is still whole" {
 
 test "u takes back a step" {
   expect equation_after(dividing_ten, "{down}ru") == dividing_ten
+  expect screen_after(dividing_ten, "{down}ru").contains("You took back your last step.")
   expect screen_after(dividing_ten, "u").contains("There's no step to take back.")
 }
 
@@ -148,6 +172,15 @@ test "the forms are listed, and one that's been reached stays marked" {
   screen = screen_after("2xx = 18", "sn")
   expect screen.contains("◆ 2 squares equal numbers") and screen.contains("1 of 6 forms reached")
   expect screen.contains("◇ 6 roots and numbers equal squares")
+}
+
+test "a round marks all six forms, and neither an undo nor a new puzzle unmarks one" {
+  var player = Player { app: App(4821, 1), session: ui.Session.new((80, 24)) }
+  for count in 1..=6 {
+    _ = player.press("hrhbhs".repeat(2))
+    expect player.press("u").contains("{count} of 6 forms reached")
+    expect player.press("n").count("◆") == count
+  }
 }
 
 test "help opens and closes, and no move is made behind it" {
