@@ -140,10 +140,6 @@ pub fn Equation.places(self, side: Side) -> List<Place> {
 
   var places = List<Place>()
   for at, pile in @lane(side).piles {
-    invariant every place: Place {
-      places.has(place) == (place.side == side and @has_place(place) and place.pile < at)
-    }
-
     places.push(Place { side, pile: at })
     for shortfall in 0..pile.shortfalls.size {
       invariant every place: Place {

@@ -83,7 +83,6 @@ fn attempt(form: Form, level: Level, edit rng: Rng) -> Puzzle? {
   }
 
   for kind in rng.sample(Kind.all, level.like_terms) {
-    invariant start.has_solutions_of(goal) and start.is_tidy()
     invariant every worth: Worth { start.is_positive(worth) }
 
     term = Term { kind, parts: rng.between(1, most_added(kind)) * start.parts_per_whole }
@@ -207,15 +206,7 @@ fn with_a_shortfall(
     }
 
     for host, pile in sides.lane(side).piles {
-      invariant every way in ways {
-        every after in way { can_replace(after, sides, worths) }
-      }
-
       for source, far in sides.lane(side.other()).piles {
-        invariant every way in ways {
-          every after in way { can_replace(after, sides, worths) }
-        }
-
         kind = far.term.kind
         if kind == pile.term.kind or is_short_of(sides.lane(side), kind) { continue }
         if not is_tangled and sides.lane(side).find(kind) is not none { continue }

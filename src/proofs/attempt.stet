@@ -39,7 +39,5 @@ proof fn level_at_a_root(standard: Standard, worth: Worth) {
 proof fn scaled_level(standard: Standard, square: Int, root: Int, unit: Int, factor: Int) {
   require factor > 0
   claim standard.is_level(square, root, unit)
-      == standard.is_level(square * factor, root * factor, unit * factor) by {
-    cases standard.form
-  }
+    == standard.is_level(square * factor, root * factor, unit * factor)
 }

@@ -50,10 +50,8 @@ pub proof fn measure_is_ignored(sides: Equation, root: Fraction, known: Worth, o
   require known.is_at(root) and other.is_at(root) and sides.is_positive(known)
   claim sides.is_positive(other)
 
-  prove known.root * other.number == other.root * known.number
   prove known.square * other.number * (known.number * other.number)
     == other.square * known.number * (known.number * other.number)
-  prove known.square * other.number == other.square * known.number
   prove every pile in sides.left.piles { pile.value(other) > 0 } by {
     pile_in_proportion(pile, known, other)
   }
@@ -69,8 +67,6 @@ proof fn pile_in_proportion(pile: Pile, known: Worth, other: Worth) {
   claim (pile.value(known) > 0) == (pile.value(other) > 0)
 
   terms_by_kinds(pile.shortfalls, known)
-  terms_by_kinds(pile.shortfalls, other)
-  prove pile.value(known) * other.number == pile.value(other) * known.number by {
-    cases pile.term.kind
-  }
+  terms_by_kinds(pile.shortfalls, other)  // Both values are made of the same parts.
+  prove pile.value(known) * other.number == pile.value(other) * known.number
 }

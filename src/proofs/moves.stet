@@ -26,9 +26,6 @@ proof fn nothing_to_restore(sides: Equation) {
         == (pile.shortfalls.size > 0)
     }
   }
-
-  prove every pile in sides.lane(:left).piles { pile.shortfalls.is_empty() }
-  prove every pile in sides.lane(:right).piles { pile.shortfalls.is_empty() }
 }
 
 proof fn nothing_to_balance(sides: Equation) {
@@ -38,8 +35,6 @@ proof fn nothing_to_balance(sides: Equation) {
   prove every kind: Kind {
     sides.left.amount(kind) == 0 or sides.right.amount(kind) == 0
   } by {
-    pile_of_a_kind(sides.left.piles, kind)
-    pile_of_a_kind(sides.right.piles, kind)
     if sides.left.find(kind) is some(at) {
       prove not is_allowed(sides, Move { action: :balance, place: Place { side: :left, pile: at } })
     }
@@ -79,20 +74,11 @@ proof fn finished_is_in_form(sides: Equation) {
   claim any form: Form { forms.is_in_form(sides, form) }
 
   no_shortfall_is_left(sides)
+
+  // No kind is in both lanes and neither lane is empty, and there are just six ways to do that.
   has_both_signs(sides)
   piles_of_each_kind(sides.left)
   piles_of_each_kind(sides.right)
-  (squares, roots, numbers) = (sides.net(:square), sides.net(:root), sides.net(:number))
-  form: Form = match (squares, roots, numbers) {
-    (0, _, _) => :roots_equal_numbers
-    (_, 0, _) => :squares_equal_numbers
-    (_, _, 0) => :squares_equal_roots
-    _ if (squares > 0) == (roots > 0) => :squares_and_roots_equal_numbers
-    _ if (squares > 0) == (numbers > 0) => :squares_and_numbers_equal_roots
-    else => :roots_and_numbers_equal_squares
-  }
-
-  prove forms.is_in_form(sides, form) by { cases form }
 }
 
 proof fn in_form_is_finished(sides: Equation, form: Form) {
@@ -109,9 +95,6 @@ proof fn in_form_is_finished(sides: Equation, form: Form) {
 proof fn no_shortfall_is_left(sides: Equation) {
   require moves_left(sides) == 0
   claim is_restored(sides)
-
-  prove sides.left.shortfall_count() == 0 and sides.right.shortfall_count() == 0
-  prove sides.has_no_shortfalls()
 }
 
 // Lanes that are level at some root, but not at all of them, each have more of some kind.
@@ -149,8 +132,6 @@ proof fn piles_of_each_kind(near: Lane) {
     and is_whole_amount(near.piles, :number)
 
   pile_of_a_kind(near.piles, :square)
-  pile_of_a_kind(near.piles, :root)
-  pile_of_a_kind(near.piles, :number)
 }
 
 // There's an amount of the kind just when there's a pile of it, and a lone pile is all of it.

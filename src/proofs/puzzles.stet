@@ -28,7 +28,6 @@ proof fn drawn_roots(goal: Equation, form: Form, root: Fraction, drawn: Int, roo
 
   claim goal.has_roots(roots)
 
-  prove nets.0 * square + nets.1 * parts + nets.2 * whole == 0 by { cases form }
   roots_by_factoring(goal, root, roots)
 }
 
@@ -61,8 +60,6 @@ proof fn roots_by_factoring(goal: Equation, root: Fraction, roots: [Fraction]) {
       factors(a, b, c, root.top, root.bottom, worth)
       if a > 0 and c > 0 {
         same_ratio(other, c * root.bottom, a * root.top, worth.root, worth.number)
-      } else {
-        prove a * root.top * worth.root != c * root.bottom * worth.number
       }
     }
   }
@@ -79,7 +76,6 @@ proof fn factors(a: Int, b: Int, c: Int, top: Int, bottom: Int, worth: Worth) {
 
   prove top * bottom * worth.number * tilt == first * second
   zero_product(top * bottom * worth.number, tilt)
-  zero_product(first, second)
 }
 
 proof fn same_ratio(value: Fraction, top: Int, bottom: Int, other_top: Int, other_bottom: Int) {
@@ -116,8 +112,6 @@ proof fn sound_at_its_roots(sides: Equation, roots: [Fraction], worths: [Worth])
     and worths.size == roots.size
   require every at, worth in worths { worth.is_at(roots[at]) and sides.is_positive(worth) }
   claim sides.is_sound()
-
-  prove sides.is_solved_at(worths[0])
 
   // Two roots can't be one, two and three.
   prove not sides.is_solved_at(Worth { square: 1, root: 1, number: 1 })

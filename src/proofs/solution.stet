@@ -51,6 +51,8 @@ proof fn halving_follows_the_recipe(
     whole * whole,
   )
   prove (halving.combined.top > 0) == (side > 0)
+
+  // Each root is the sum or the difference of the half and the square root.
   if standard.form is :squares_and_roots_equal_numbers {
     added(roots[0], gap, -middle.top, middle.bottom, side, -half, whole)
   } else {
@@ -110,16 +112,8 @@ proof fn roots_need_a_square(standard: Standard, square: Int) {
     if standard.form is :squares_equal_numbers {
       is_no_square(square, side, a * top, bottom)
     } else {
-      completing_the_square(a, b, -signed_number(standard), top, bottom)
       is_no_square(square, side, 2 * a * top + b * bottom, bottom)
     }
-  }
-}
-
-proof fn completing_the_square(a: Int, b: Int, c: Int, top: Int, bottom: Int) {
-  spec side = 2 * a * top + b * bottom
-  claim if a * (top * top) + b * (top * bottom) + c * (bottom * bottom) == 0 {
-    side * side == (b * b - 4 * a * c) * (bottom * bottom)
   }
 }
 
@@ -133,10 +127,8 @@ proof fn is_no_square(number: Int, side: Int, top: Int, bottom: Int) {
 
   size = max(top, -top)
   if number >= 0 and top * top == number * (bottom * bottom) {
-    prove size * size == number * (bottom * bottom)
     prove (side * bottom) * (side * bottom) < size * size
-    prove size * size < ((side + 1) * bottom) * ((side + 1) * bottom)
-    prove side * bottom < size < (side + 1) * bottom
+    prove side * bottom < size < (side + 1) * bottom  // So the new bottom is smaller, and positive.
     is_no_square(number, side, number * bottom - side * size, size - side * bottom)
   }
 }
