@@ -35,39 +35,43 @@ factors come in at puzzle 13, and fractional roots at 19.
 
 The proofs are about the game's own values. They stop before anything is written in digits or words.
 
-- **Puzzles.** A puzzle has the same solutions as the standard form that it was built from, and at least
-  one is a positive fraction.
-- **Moves.** Each move does what its name says to the chosen term, and changes no other kind's total. It's
-  refused only for the reason that it gives. No move or undo changes the equation's positive solutions.
-- **Amounts.** The fraction that's worked out for each term is exact. At each of the puzzle's roots, every
-  amount is larger than its shortfalls, at the start and after any moves. The builder gets that by
-  checking each shortfall that it draws. (A shortfall can't stand alone, because the types have no place
-  for one.) A lane never has two amounts of one kind, nor a shortfall under its own kind.
-- **Forms.** An equation counts as finished exactly when it's in one of the six forms, in any order of its
-  terms and sides, and it's given the right form.
-- **Finishing.** After any moves, there's a move left to make unless the puzzle is finished. The hints
-  reach the finish by a shortest way, and the count of fewest moves is right.
-- **Solutions.** The finish always finds the roots. They're positive and solve the equation that you began
-  with, and no other positive fraction does. Two roots are distinct and rising. Each number that's
-  worked out for a recipe is the one that the recipe calls for.
-- **Steps.** The record has the moves that you made and didn't undo, in your order, each with the amount
-  that it moved and the equation that it left. A refusal, a hint or pointing adds nothing to it.
+- **Puzzles.** A puzzle has the same solutions as the standard form that it was built from, and at
+  least one is a positive fraction.
+- **Moves.** Each move does what its name says with the chosen term, and is refused only when one of
+  the rules forbids it. No move or undo changes the equation's positive solutions.
+- **Amounts.** The fraction that's worked out for each term is exact. At each of the puzzle's roots,
+  every amount is larger than its shortfalls, at the start and after any moves. The builder gets
+  that by checking each shortfall that it draws. (A shortfall can't stand alone, because the types
+  have no place for one.) A lane never has two amounts of one kind, nor a shortfall under its own
+  kind.
+- **Forms.** An equation counts as finished exactly when it's in one of the six forms, in any order
+  of its terms and sides, and it's given the right form.
+- **Finishing.** After any moves, there's a move left to make unless the puzzle is finished. The
+  hints reach the finish by a shortest way, and the count of fewest moves is right.
+- **Solutions.** The finish always finds the roots. They're positive and solve the equation that you
+  began with, and no other positive fraction does. Two roots are distinct and rising. Each number
+  that's worked out for a recipe is the one that the recipe calls for.
+- **Steps.** The record has the moves that you made and didn't undo, in your order, each with the
+  amount that it moved and the equation that it left. A refusal, a hint or pointing adds nothing to
+  it.
 - **Seeds.** Going to the next or the previous puzzle keeps the seed, and opens that seed's puzzle.
 
 ## What's only tested
 
-- That the screen says what the game holds. The tests play whole games by the keys, and read back the
-  lanes, the sentence, the roots, the account and the recipe. They check those with arithmetic of their own.
-- That the builder's search for a puzzle ends, that a puzzle needs as many moves as its level should,
-  and that each round has all six forms.
-- That a puzzle ends in the very form that it was built from. The tests try every order of moves on 96
-  puzzles, and random moves on others.
+- That the screen says what the game holds. The tests play whole games by the keys, and read back
+  the lanes, the sentence, the roots, the account and the recipe. They check those with arithmetic
+  of their own.
+- That the builder's search for a puzzle ends, that a puzzle needs as many moves as its level
+  should, and that each round has all six forms.
+- That a puzzle ends in the very form that it was built from. The tests try every order of moves on
+  96 puzzles, and random moves on others.
 - That a seed's puzzles stay the same from one release to the next, on eight of them.
 - That fractions are in lowest terms.
-- Which key does what, the cursor, the marks on the forms, the layout and the options.
+- Which key does what, the words for a refusal, the cursor, the marks on the forms, the layout and
+  the options.
 
-Overflow is checked as the game runs, so it would stop the game and never round. The proofs cover
-numbers that fit in 64 bits.
+Overflow is checked as the game runs, so no number wraps around. The proofs cover numbers that fit
+in 64 bits.
 
 ## The code
 
