@@ -120,6 +120,16 @@ test "a hint points at a term, and leaves the move to the player" {
   expect equation_after(dividing_ten, "hrhbhs") == "21 + xx = 10x"
 }
 
+test "a hint or a refusal goes when the player points at another term" {
+  (text, keys, arrow, notice) = each(
+    ("2xx + 126 = 32x", "h", down, "there should be just one of these"),
+    ("2xx - 8 = 10", "h", right, "this shortfall diminishes the amount above it"),
+    ("xx + 27 = 36", "s", down, "a single one already"),
+  )
+  expect screen_after(text, keys).contains(notice)
+  expect not screen_after(text, "{keys}{arrow}").contains(notice)
+}
+
 // The screen's words, however they're wrapped.
 fn flowing(screen: Str) -> Text { screen.words().list().join(" ") }
 
