@@ -10,20 +10,32 @@ import ./puzzles
 pub type Notice = opening | did(Deed) | refused(Refusal) | hint(Action) | undid | nothing_to_undo
 
 // The cursor is always on a term of the current equation.
-pub data App {
-  seed: Int,
-  number: Positive,
-  work: Attempt,
-  cursor: Place = Place { side: :left, pile: 0 },
-  notice: Notice = :opening,
-  reached: Set<Form> = Set(),  // the forms of the puzzles that have been finished
-  is_reading_help: Bool = false,
+pub type App {
+  pub readonly seed: Int,
+  pub readonly number: Positive,
+  pub readonly work: Attempt,
+  pub readonly cursor: Place = Place { side: :left, pile: 0 },
+  pub readonly notice: Notice = :opening,
+  pub readonly reached: Set<Form> = Set(),  // the forms of the puzzles that have been finished
+  pub is_reading_help: Bool = false,
 }
+  // A hint or a refusal is true of the term that's pointed at, for as long as it's shown.
+  claim match @notice {
+    :hint(action) => moves.is_first_allowed(@work.current(), Move { action, place: @cursor })
+    :refused(reason) => any action: Action {
+      moves.refusal(@work.current(), Move { action, place: @cursor }) == reason
+    }
+    else => true
+  }
 
 pub fn App.new(seed: Int, number: Positive) -> App {
   claim result.is_at_start_of(seed, number)
 
-  App { seed, number, work: Attempt(puzzles.build(seed, number).start) }
+  App.working_on(seed, number, Attempt(puzzles.build(seed, number).start))
+}
+
+pub fn App.working_on(seed: Int, number: Positive, take work: Attempt) -> App {
+  App { seed, number, work }
 }
 
 pub fn App.next_puzzle(edit self) {

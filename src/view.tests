@@ -12,10 +12,7 @@ const dividing_ten = "100 - 20x + 2xx = 58"
 type Player { app: App, session: ui.Session }
 
 fn Player.new(text: Str, size: (Int, Int) = (80, 24), over: Int = 1) -> Player {
-  Player {
-    app: App { seed: 1, number: 7, work: Attempt(parse(text, over)) },
-    session: ui.Session.new(size),
-  }
+  Player { app: App.working_on(1, 7, Attempt(parse(text, over))), session: ui.Session.new(size) }
 }
 
 // Returns the screen after these keys.
