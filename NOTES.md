@@ -25,5 +25,6 @@
   and both are shown.
 - A refused move says why, and doesn't count. Nor does a hint or a step that was undone, and the
   account leaves them out.
+- A hint or a refusal is about the term that's pointed at, so it goes when I point at another.
 - Leaving a puzzle forgets its steps. A form that's been reached stays marked until the game ends.
 - Letter keys work in either case.

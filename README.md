@@ -47,7 +47,8 @@ The proofs are about the game's own values. They stop before anything is written
 - **Forms.** An equation counts as finished exactly when it's in one of the six forms, in any order
   of its terms and sides, and it's given the right form.
 - **Finishing.** After any moves, there's a move left to make unless the puzzle is finished. The
-  hints reach the finish by a shortest way, and the count of fewest moves is right.
+  hints reach the finish by a shortest way, and the count of fewest moves is right. A hint or a
+  refusal is kept only while it's true of the term that you're pointing at.
 - **Solutions.** The finish always finds the roots. They're positive and solve the equation that you
   began with, and no other positive fraction does. Two roots are distinct and rising. Each number
   that's worked out for a recipe is the one that the recipe calls for.

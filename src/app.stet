@@ -6,8 +6,10 @@ import ./fraction { Positive }
 import ./moves { Action, Deed, Move, Refusal }
 import ./puzzles
 
-// What the game has to say about the last key.
+// What the game has to say, under the lanes.
 pub type Notice = opening | did(Deed) | refused(Refusal) | hint(Action) | undid | nothing_to_undo
+
+pub fn Notice.is_about_the_cursor(self) -> Bool { self is :refused(_) | :hint(_) }
 
 // The cursor is always on a term of the current equation.
 pub type App {
@@ -128,7 +130,9 @@ fn App.cursor_row(self) -> Size {
 // other, and that's more than nothing.
 fn App.point_at(edit self, side: Side, row: Int) {
   places = @work.current().places(side)
-  @cursor = places[row.clamp(0, places.size - 1)]
+  place = places[row.clamp(0, places.size - 1)]
+  if place != @cursor and @notice.is_about_the_cursor() { @notice = :opening }
+  @cursor = place
 }
 
 // Which puzzle the player is on, for the claims.

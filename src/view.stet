@@ -99,7 +99,7 @@ fn board(edit app: App, is_roomy: Bool) {
     ui.text(words.sentence(words.of_equation(app.work.current())), style: Style { italic: true })
   })
 
-  is_urgent = app.notice is :refused(_) | :hint(_)
+  is_urgent = app.notice.is_about_the_cursor()
   ui.text(notice_text(app.notice, app.number), style: Style { bold: is_urgent })
   if is_roomy { guide.show_forms(app.reached) }
   ui.column(() => {

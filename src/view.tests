@@ -127,6 +127,12 @@ test "a hint or a refusal goes when the player points at another term" {
   expect not screen_after(text, "{keys}{arrow}").contains(notice)
 }
 
+test "a hint stays if the cursor does, and so do the first puzzle's directions" {
+  expect screen_after("2xx = 18", "h{up}{down}{left}").contains("Press s to scale.")
+  var player = Player { app: App(4821, 1), session: ui.Session.new((80, 24)) }
+  expect flowing(player.press(each(right, "r{right}"))).contains(opening_text(1))
+}
+
 // The screen's words, however they're wrapped.
 fn flowing(screen: Str) -> Text { screen.words().list().join(" ") }
 
