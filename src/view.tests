@@ -105,6 +105,13 @@ test "on a small screen, the reason for a refusal is still whole" {
   expect flowing(player.press("r")).contains(refusal_text(:not_a_shortfall))
 }
 
+test "a short or a narrow screen still shows the last term of each lane" {
+  size = each((80, 14), (40, 24))
+  var player = Player { app: App(4821, 13), session: ui.Session.new(size) }
+  screen = player.press("h{down}{down}")
+  expect screen.contains("▸└ less 1 root") and screen.contains("3 2/3 roots")
+}
+
 test "u takes back a step" {
   expect equation_after(dividing_ten, "{down}ru") == dividing_ten
   expect screen_after(dividing_ten, "{down}ru").contains("You took back your last step.")
