@@ -244,3 +244,35 @@ test "so does one with early scalings and a step taken back" {
 test "so does one with any keys" (seed: Int, number: u8, keys: Keys) {
   check_game(seed, Int(number) + 1, keys)
 }
+
+// The heading, and the lanes with their borders. On a narrow screen they may be one above the
+// other, with a row between them.
+fn rows_for_lanes(terms: [Row], columns: Int) -> Int {
+  on_left = terms.count(term => term.side is :left)
+  if columns >= 66 { 1 + max(on_left, terms.size - on_left) + 2 } else { 1 + terms.size + 5 }
+}
+
+// The narrowest screen here is just wide enough for the longest label.
+test "every term and the cursor are shown, on any screen that has the rows for them" (
+  seed: Int,
+  number: u8,
+  width: u8,
+  spare_rows: u8,
+  keys: Keys,
+) {
+  var game = App(seed, number % 30 + 1), session = ui.Session.new(screen_size)
+  columns = 32 + width % 64
+  for key in [Key.hint] + keys {
+    session.send_keys(typed(key))
+    _ = session.render((edit provider) => with ui.View = edit provider { view.show(edit game) })
+    terms = rows_of(game.work.current())
+    session.resize((columns, rows_for_lanes(terms, columns) + spare_rows % 16))
+    frame = session.render((edit provider) => with ui.View = edit provider { view.show(edit game) })
+
+    // Lanes that are one above the other are read as one.
+    (shown, chosen) = read_lanes(frame.text())
+    expect shown.map(row => Row { ..row, side: :left })
+      == terms.map(row => Row { ..row, side: :left })
+    expect (chosen is none) == (game.work.finish() is not none)
+  }
+}
