@@ -10,10 +10,10 @@ const bold = Style { bold: true }
 const margin_columns = 4
 
 // The answer stays in sight, and the account below it scrolls.
-pub fn show(work: Attempt, end: Finish) {
+pub fn show(work: Attempt, end: Finish, columns: Size) {
   form = end.standard.form
   ui.column(() => {
-    lanes.show(work.current(), none, 2)
+    lanes.show(work.current(), none, columns, 2)
     ui.styled_text([
       Run { text: "Form {form.number()}: {form.title}. ", style: bold },
       Run { text: words.of_roots(end.solution), style: Style { color: :green, bold: true } },

@@ -5,8 +5,9 @@ import ./equation { Equation, Kind, Place, Quantity, Side }
 import ./words
 
 // On a narrower screen, one lane goes above the other.
-const side_by_side_columns = 64
+const side_by_side_columns = 66
 const label_columns = 19
+const border_rows = 2
 
 // `pieces` has the cells that show one, two or more of a kind, and `scrap` shows a part of one.
 data Tiles { pieces: Str, scrap: Str, color: Color }
@@ -17,35 +18,34 @@ table tiles_of(kind: Kind) -> Tiles {
   :number => Tiles { pieces: "⡀⡄⡆⡇⣇⣧⣷⣿", scrap: "·", color: :yellow }
 }
 
-// Side by side, the lanes are at least `rows` tall.
-pub fn show(sides: Equation, cursor: Place?, rows: Size) {
-  ui.with_size(height: :fit, (columns, _) => {
-    if columns < side_by_side_columns {
-      show_lane(sides, :left, cursor, 0)
+// Side by side, the lanes are at least `rows` tall. Their height is fixed, so on a short screen
+// it's the rest of the page that's cut, and not a term.
+pub fn show(sides: Equation, cursor: Place?, columns: Size, rows: Size) {
+  (left_rows, right_rows) = (sides.places(:left).size, sides.places(:right).size)
+  if columns < side_by_side_columns {
+    ui.column(height: :fixed(left_rows + 1 + right_rows + 2 * border_rows), () => {
+      show_lane(sides, :left, cursor)
       ui.label("equal", align: :center)
-      show_lane(sides, :right, cursor, 0)
-    } else {
-      ui.row(gap: 1, () => {
-        show_lane(sides, :left, cursor, rows)
-        ui.column(width: :fixed(2), padding: (0, 1), () => ui.label("══", style: Style {
-          bold: true,
-        }))
+      show_lane(sides, :right, cursor)
+    })
+  } else {
+    ui.row(height: :fixed(max(rows, max(left_rows, right_rows)) + border_rows), gap: 1, () => {
+      show_lane(sides, :left, cursor)
+      ui.column(width: :fixed(2), padding: (0, 1), () => ui.label("══", style: Style {
+        bold: true,
+      }))
 
-        show_lane(sides, :right, cursor, rows)
-      })
-    }
-  })
+      show_lane(sides, :right, cursor)
+    })
+  }
 }
 
-fn show_lane(sides: Equation, side: Side, cursor: Place?, rows: Size) {
+fn show_lane(sides: Equation, side: Side, cursor: Place?) {
   border = Style { dim: cursor?.side != side }
   ui.panel("", width: :fill, border_style: border, () => {
-    places = sides.places(side)
-    for place in places {
+    for place in sides.places(side) {
       ui.styled_text(term_row(sides, place, cursor == place), wraps: false)
     }
-
-    for _ in places.size..rows { ui.label("") }
   })
 }
 

@@ -12,7 +12,7 @@ import ./words
 // Three piles and three shortfalls, so that the lanes keep their size as terms move.
 const lane_rows = 6
 
-// A smaller screen does without the list of forms, and the lanes' spare rows.
+// A smaller screen does without the list of forms, the lanes' spare rows and the gaps.
 const roomy_columns = 80
 const roomy_rows = 24
 
@@ -43,11 +43,17 @@ table opening_text(number: Int) -> Str {
 
 // This runs again after every key, so the state changes only inside a handler.
 pub fn show(edit app: App) {
-  ui.with_size((columns, rows) => ui.column(height: :fill, gap: 1, padding: (1, 0), () => {
-    heading(app)
+  ui.with_size((columns, rows) => {
     is_roomy = columns >= roomy_columns and rows >= roomy_rows
-    if app.is_reading_help { help_page(edit app) } else { puzzle_page(edit app, is_roomy) }
-  }))
+    ui.column(height: :fill, gap: if is_roomy { 1 } else { 0 }, padding: (1, 0), () => {
+      heading(app)
+      if app.is_reading_help {
+        help_page(edit app)
+      } else {
+        puzzle_page(edit app, columns, is_roomy)
+      }
+    })
+  })
 
   if ui.is_pressed(:char('?')) { app.is_reading_help = not app.is_reading_help }
   if is_letter('q') { ui.quit() }
@@ -59,9 +65,9 @@ fn help_page(edit app: App) {
   if ui.is_pressed(:escape) { app.is_reading_help = false }
 }
 
-fn puzzle_page(edit app: App, is_roomy: Bool) {
+fn puzzle_page(edit app: App, columns: Size, is_roomy: Bool) {
   if app.work.finish() is some(end) {
-    account.show(app.work, end)
+    account.show(app.work, end, columns)
     keys([
       ("↑↓", "scroll"),
       ("n", "next"),
@@ -71,7 +77,7 @@ fn puzzle_page(edit app: App, is_roomy: Bool) {
       ("q", "quit"),
     ])
   } else {
-    board(edit app, is_roomy)
+    board(edit app, columns, is_roomy)
   }
 
   if is_letter('u') { app.undo() }
@@ -91,8 +97,8 @@ fn heading(app: App) {
   )
 }
 
-fn board(edit app: App, is_roomy: Bool) {
-  lanes.show(app.work.current(), app.cursor, if is_roomy { lane_rows } else { 0 })
+fn board(edit app: App, columns: Size, is_roomy: Bool) {
+  lanes.show(app.work.current(), app.cursor, columns, if is_roomy { lane_rows } else { 0 })
 
   // If there's too little room, the sentence is cut short, since the lanes say the same.
   ui.column(height: :fill, () => {
