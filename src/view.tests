@@ -222,6 +222,11 @@ test "on a screen of 80 by 24, no words are cut off at any step" {
   }
 }
 
+test "nor is a long sentence, after an early scaling" {
+  var player = Player { app: App(3, 20), session: ui.Session.new((80, 24)) }
+  expect flowing(player.press("{right}s")).contains("and four and four elevenths dirhams.")
+}
+
 test "n and p go through the puzzles, and stop at the ends" {
   expect screen_after(dividing_ten, "nnp").contains("Puzzle 8 ")
   expect screen_after(dividing_ten, "p".repeat(9)).contains("Puzzle 1 ")
