@@ -1,5 +1,6 @@
 // A Session runs the view with no terminal.
 import ./attempt { Attempt }
+import ./equation { Side }
 import ./notation { parse, write }
 
 const up = "\x1b[A"
@@ -225,6 +226,41 @@ test "on a screen of 80 by 24, no words are cut off at any step" {
 test "nor is a long sentence, after an early scaling" {
   var player = Player { app: App(3, 20), session: ui.Session.new((80, 24)) }
   expect flowing(player.press("{right}s")).contains("and four and four elevenths dirhams.")
+}
+
+// What the game comes to after each move that's allowed.
+fn after_each_move(game: App) -> List<App> {
+  var found = List<App>()
+  for side in Side.all {
+    for row in 0..game.work.current().places(side).size {
+      for action in Action.all {
+        var next = copy game
+        next.cross_to(side)
+        next.move_cursor(-lane_rows)
+        next.move_cursor(row)
+        next.act(action)
+        if next.notice is :did(_) { found.push(next) }
+      }
+    }
+  }
+
+  found
+}
+
+// The last two have the longest sentences in puzzles 19 to 24 of the seeds that the game chooses.
+test "nor is any sentence or deed, after any order of moves" {
+  (seed, number) = each((0, 13), (1, 18), (2, 20), (4, 23), (5, 23), (1421, 21), (4290, 22))
+  var waiting: List<App> = [App(seed, number)], seen = Set<Text>()
+  while waiting.pop() is some(game) {
+    for next in after_each_move(game) {
+      if next.work.finish() is not none { continue }
+      var player = Player { app: next, session: ui.Session.new((80, 24)) }
+      screen = flowing(player.press(""))
+      expect screen.contains(words.sentence(words.of_equation(next.work.current())))
+      expect screen.contains(notice_text(next.notice, number))
+      if seen.add(write(next.work.current())) { waiting.push(next) }
+    }
+  }
 }
 
 test "n and p go through the puzzles, and stop at the ends" {
