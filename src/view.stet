@@ -100,13 +100,17 @@ fn heading(app: App) {
 fn board(edit app: App, columns: Size, is_roomy: Bool) {
   lanes.show(app.work.current(), app.cursor, columns, if is_roomy { lane_rows } else { 0 })
 
-  // If there's too little room, the sentence is cut short, since the lanes say the same.
+  // The longest sentence needs every row down to the notice, so there's no gap between them. On a
+  // smaller screen it's the first thing to be cut short, since the lanes say the same.
   ui.column(height: :fill, () => {
-    ui.text(words.sentence(words.of_equation(app.work.current())), style: Style { italic: true })
+    ui.column(height: :fill, () => {
+      ui.text(words.sentence(words.of_equation(app.work.current())), style: Style { italic: true })
+    })
+
+    is_urgent = app.notice.is_about_the_cursor()
+    ui.text(notice_text(app.notice, app.number), style: Style { bold: is_urgent })
   })
 
-  is_urgent = app.notice.is_about_the_cursor()
-  ui.text(notice_text(app.notice, app.number), style: Style { bold: is_urgent })
   if is_roomy { guide.show_forms(app.reached) }
   ui.column(() => {
     keys([("←↑↓→", "point"), ("r", "restore"), ("b", "balance"), ("s", "scale"), ("u", "undo")])
