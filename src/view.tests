@@ -195,6 +195,12 @@ test "the forms are listed, and one that's been reached stays marked" {
   expect screen.contains("◇ 6 roots and numbers equal squares")
 }
 
+test "a screen that's a row too short for the forms has them in the help" {
+  var player = Player("2xx = 18", (80, 23))
+  pages = player.press("") + player.press("?") + player.press(down.repeat(40))
+  expect pages.contains("5 squares and numbers equal roots")
+}
+
 test "a round marks all six forms, and neither an undo nor a new puzzle unmarks one" {
   var player = Player { app: App(4821, 1), session: ui.Session.new((80, 24)) }
   for count in 1..=6 {
