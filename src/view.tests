@@ -201,6 +201,15 @@ test "a screen that's a row too short for the forms has them in the help" {
   expect pages.contains("5 squares and numbers equal roots")
 }
 
+test "all six forms can be read before a move is made, on any screen" {
+  size = (each(32, 40, 65, 79, 80, 120), each(8, 14, 23, 24, 50))
+  var player = Player("2xx = 18", size)
+  var seen = player.press("") + player.press("?")
+  for _ in 0..80 { seen.add(player.press(down)) }
+  text = flowing(seen.replace("┃", ""))
+  expect Form.all.all(form => text.contains("{form.number()} {form.title}"))
+}
+
 test "a round marks all six forms, and neither an undo nor a new puzzle unmarks one" {
   var player = Player { app: App(4821, 1), session: ui.Session.new((80, 24)) }
   for count in 1..=6 {
