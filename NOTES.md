@@ -28,5 +28,6 @@
 - A hint or a refusal is about the term that's pointed at, so it goes when I point at another.
 - Leaving a puzzle forgets its steps. A form that's been reached stays marked until the game ends.
 - On a screen smaller than 80 by 24, the lanes come first. The sentence is cut short, and then the
-  notice and the keys, before any term is. What's cut ends in an ellipsis.
+  notice and the keys, before any term is. What's cut ends in an ellipsis. The six forms are listed
+  only in the help.
 - Letter keys work in either case.

@@ -53,10 +53,14 @@ fn show_form(form: Form, is_reached: Bool) {
 
 pub fn show_help() {
   ui.scroll("help", () => {
-    for at, section in sections {
-      if at > 0 { ui.label("") }
-      ui.text(section.0, style: Style { bold: true })
-      ui.text(section.1)
+    for (title, text) in sections {
+      ui.text(title, style: Style { bold: true })
+      ui.text(text)
+      ui.label("")
     }
+
+    // A small screen has no other list of them.
+    ui.text("The six forms", style: Style { bold: true })
+    for form in Form.all { ui.text("{form.number()} {form.title}") }
   })
 }
