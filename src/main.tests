@@ -37,6 +37,15 @@ test "the options choose the puzzle" {
   expect text.contains("▸8 1/2 roots") and text.contains("└ less 1/3 square")
 }
 
+test "with no seed, the game draws one of four digits at most, and shows it" {
+  run_as_written()
+  drawn = each(0, 4821, 9999)
+  Random.below.answer_next(drawn)
+  Stdin.after(1s, "q")
+  expect main() == 0 and Random.below.calls[0].args.n == 10_000
+  expect last_screen().words().list().join(" ").contains("seed {drawn} ")
+}
+
 test "there's no puzzle 0" {
   run_as_written()
   Env.arguments = ["--puzzle", "0"]

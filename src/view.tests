@@ -119,6 +119,12 @@ test "u takes back a step" {
   expect screen_after(dividing_ten, "u").contains("There's no step to take back.")
 }
 
+test "if u takes away the term at the cursor, the cursor goes to another" {
+  keys = "{down}r{right}{down}"
+  expect screen_after(dividing_ten, keys).contains("▸20 roots")
+  expect screen_after(dividing_ten, "{keys}u").contains("▸58 dirhams")
+}
+
 test "a hint points at a term, and leaves the move to the player" {
   screen = screen_after(dividing_ten, "h")
   expect screen.contains("▸└ less 20 roots") and screen.contains("Press r to restore it.")
