@@ -5,9 +5,9 @@ roots and plain numbers (dirhams) until the equation takes one of al-Khwarizmi's
 the solution and your own steps in words.
 
     ╭───────────────────────────────────╮    ╭───────────────────────────────────╮
-    │▸100 dirhams         ⣿⣿⣿⣿⣿⣿⣿⣿⣿⣿⣿⣿⡇ │ ══ │ 58 dirhams          ⣿⣿⣿⣿⣿⣿⣿⡄      │
-    │ └ less 20 roots     ‖‖‖‖‖‖‖‖‖‖    │    │                                   │
-    │ 2 squares           ■■            │    │                                   │
+    │▸1 square            ■             │ ══ │ 36 dirhams          ⣿⣿⣿⣿⡇         │
+    │ └ less 8 roots      ‖‖‖‖          │    │                                   │
+    │ 27 dirhams          ⣿⣿⣿⡆          │    │                                   │
     ╰───────────────────────────────────╯    ╰───────────────────────────────────╯
 
 ## Playing
