@@ -68,8 +68,10 @@ The proofs are about the game's own values. They stop before anything is written
   96 puzzles, and random moves on others.
 - That a seed's puzzles stay the same from one release to the next, on eight of them.
 - That fractions are in lowest terms.
-- Which key does what, the words for a refusal, the cursor, the marks on the forms, the layout and
-  the options.
+- That every term is shown on any screen that has the rows for it, and that the equation's sentence
+  is whole at 80 by 24.
+- Which key does what, the words for a refusal, where the cursor goes, the pictures, the marks on
+  the forms, the rest of the layout and the options.
 
 Overflow is checked as the game runs, so no number wraps around. The proofs cover numbers that fit
 in 64 bits.
