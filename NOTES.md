@@ -1,16 +1,7 @@
 # Notes
 
 ## Open questions
-- The spec says "scale to a single square", but one of the six forms, roots equal numbers, has no
-  square. For now it's finished when it has a single root, as in al-Khwarizmi's book.
-- May a player cancel an amount that has a shortfall under it? What's left could be less than the
-  shortfall, and so negative. For now that's refused until the shortfall is restored.
-- Should a puzzle keep its steps when the player leaves it? For now one press of n or p loses them,
-  and a finished puzzle's account too, with no warning and no undo. The game could ask first, or
-  keep each puzzle's steps until it ends.
-- Should a large amount's picture be drawn to a smaller scale? For now it's cut off with an ellipsis,
-  at 80 columns above 112 dirhams or 28 roots, so 126 and 279 dirhams differ only in their digits.
-  From the seventh puzzle on, about one in six starts with such a picture.
+None.
 
 ## Rules that must always hold
 1. No move of mine, and no undo, gains or loses a positive solution.
@@ -20,12 +11,18 @@
 5. Every puzzle is built backward from a form, and I can finish it whatever moves I've made.
 6. The solutions that I'm shown are the puzzle's positive solutions, all of them.
 7. The account at the end tells the steps that I took, in my order.
+8. Going to other puzzles and back never changes a puzzle's steps, and nothing that I do in one puzzle
+   changes another's.
+9. No picture is cut off, and on one screen a larger amount never has fewer whole marks than a smaller
+   one of its kind.
 
 ## Other rules
 - A restored shortfall joins the other lane's amount of its kind, if there is one, so a lane never has
   two amounts of one kind.
 - Shortfalls nest one level deep, and are of another kind than the amount above them. They can't be
   balanced or chosen for scaling, only restored.
+- An amount with a shortfall under it can't be balanced until that's restored.
+- "Roots equal numbers" has no square, and is finished at a single root.
 - Scaling is allowed before the other moves, though it may then have to be done again.
 - Zero doesn't count as a root, so "a square equals five roots" has just one. The fifth form may have two,
   and both are shown.
@@ -33,6 +30,16 @@
   account leaves them out.
 - A hint or a refusal is about the term that's pointed at, so it goes when I point at another.
 - A form that's been reached stays marked until the game ends.
+- Each puzzle keeps its steps and its cursor until the game ends, and nothing is asked before I leave
+  it. When I come back, the line under the lanes is its opening line, and a finished one shows its
+  account from the top. One that I haven't visited opens at its start.
+- Each kind has one scale for its pictures, in both lanes, for amounts and shortfalls alike, and above
+  an account too. It's the smallest of 1, 2, 5, 10, 20, 50 and so on at which each of the kind's
+  pictures fits in its row at the screen's present width, both in the equation that's shown and in
+  every earlier one of the puzzle's steps. If none fits, that kind has no pictures.
+- A picture has as many whole marks as the scale goes into the amount, and then the mark for a part of
+  one if anything is left over. At any scale but 1 it ends with a space and the scale, as in "×5",
+  which counts toward its width.
 - On a screen smaller than 80 by 24, the lanes come first. The sentence is cut short, and then the
   notice and the keys, before any term is. What's cut ends in an ellipsis. The six forms are listed
   only in the help.
