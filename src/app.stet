@@ -11,6 +11,9 @@ pub type Notice = opening | did(Deed) | refused(Refusal) | hint(Action) | undid 
 
 pub fn Notice.is_about_the_cursor(self) -> Bool { self is :refused(_) | :hint(_) }
 
+// A puzzle as the player left it.
+data Progress { work: Attempt, cursor: Place }
+
 // The cursor is always on a term of the current equation.
 pub type App {
   pub readonly seed: Int,
@@ -20,6 +23,9 @@ pub type App {
   pub readonly notice: Notice = :opening,
   pub readonly reached: Set<Form> = Set(),  // the forms of the puzzles that have been finished
   pub is_reading_help: Bool = false,
+
+  // The other puzzles that have been visited. They're frozen, since each key copies the App.
+  set_aside: Map<Positive, Frozen<Progress>> = Map(),
 }
   // A hint or a refusal is true of the term that's pointed at, for as long as it's shown.
   claim match @notice {
@@ -31,7 +37,7 @@ pub type App {
   }
 
 pub fn App.new(seed: Int, number: Positive) -> App {
-  claim result.is_at_start_of(seed, number)
+  claim result.is_at_start_of(seed, number) and result.set_aside.is_empty()
 
   App.working_on(seed, number, Attempt(puzzles.build(seed, number).start))
 }
@@ -42,7 +48,7 @@ pub fn App.working_on(seed: Int, number: Positive, take work: Attempt) -> App {
 
 pub fn App.next_puzzle(edit self) {
   claim if old @number < Int.max_value() {
-    @is_at_start_of(old @seed, old @number + 1)
+    @has_turned_to(old @number + 1, old self)
   } else {
     identical(self, old self)
   }
@@ -52,7 +58,7 @@ pub fn App.next_puzzle(edit self) {
 
 pub fn App.previous_puzzle(edit self) {
   claim if old @number > 1 {
-    @is_at_start_of(old @seed, old @number - 1)
+    @has_turned_to(old @number - 1, old self)
   } else {
     identical(self, old self)
   }
@@ -61,9 +67,15 @@ pub fn App.previous_puzzle(edit self) {
 }
 
 fn App.open(edit self, number: Positive) {
-  claim @is_at_start_of(old @seed, number) and identical(@reached, old @reached)
+  claim @has_turned_to(number, old self) and identical(@reached, old @reached)
 
-  self = App { ..App(@seed, number), reached: @reached }
+  @set_aside[@number] = Frozen.of(Progress { work: @work, cursor: @cursor })
+  opened = match @set_aside.swap_remove(number) {
+    some(left) => App { seed: @seed, number, work: left.work, cursor: left.cursor }
+    none => App(@seed, number)
+  }
+
+  self = App { ..opened, reached: @reached, set_aside: @set_aside }
 }
 
 pub fn App.act(edit self, action: Action) {
@@ -144,6 +156,28 @@ pub spec fn App.is_at_start_of(self, seed: Int, number: Positive) -> Bool {
     and @work.steps.is_empty()
 }
 
+// It's the same puzzle, and no other has been touched.
 pub spec fn App.is_same_puzzle(self, before: App) -> Bool {
-  @seed == before.seed and @number == before.number and @work.start == before.work.start
+  @seed == before.seed
+    and @number == before.number
+    and @work.start == before.work.start
+    and identical(@set_aside, before.set_aside)
+}
+
+// That puzzle is open as it was left, or else at its start, and every other is kept as it was.
+pub spec fn App.has_turned_to(self, number: Positive, before: App) -> Bool {
+  @seed == before.seed
+    and @number == number
+    and @notice == :opening
+    and (before.progress(number) is not none or @is_at_start_of(before.seed, number))
+    and every other: Positive {
+      @progress(other) == before.progress(other)
+        or (other == number and before.progress(other) is none)
+    }
+}
+
+// It's none for a puzzle that hasn't been visited.
+spec fn App.progress(self, number: Positive) -> Progress? {
+  if number == @number { return Progress { work: @work, cursor: @cursor } }
+  (try @set_aside.get(number)).value
 }

@@ -16,6 +16,11 @@ fn Player.new(text: Str, size: (Int, Int) = (80, 24), over: Int = 1) -> Player {
   Player { app: App.working_on(1, 7, Attempt(parse(text, over))), session: ui.Session.new(size) }
 }
 
+// In the class whose seed is 4821.
+fn Player.at(number: Int, size: (Int, Int) = (80, 24)) -> Player {
+  Player { app: App(4821, number), session: ui.Session.new(size) }
+}
+
 // Returns the screen after these keys.
 fn Player.press(edit self, keys: Str) -> Text {
   @session.send_keys(keys)
@@ -293,10 +298,67 @@ test "n and p go through the puzzles, and stop at the ends" {
 }
 
 test "n and p keep the class's seed" {
-  (keys, number) = each(("n", 8), ("p", 6), ("nnp", 8), ("hrnp", 7))
+  (keys, number) = each(("n", 8), ("p", 6), ("nnp", 8), ("hrnpu", 7))
   var player = Player { app: App(4821, 7), session: ui.Session.new((80, 24)) }
   expect player.press(keys).contains("seed 4821")
   expect player.app.work == App(4821, number).work
+}
+
+test "a puzzle is found as it was left, and its steps can be taken back" {
+  var player = Player.at(7)
+  before = player.press("{down}r")
+  screen = player.press(each("np", "pn", "nnpppn", "nhrp"))
+  expect write(player.app.work.current()) == "279 + 3xx = 5xx - 27 + 16x"
+  expect screen.contains("▸3 squares") and screen.lines()[..12] == before.lines()[..12]
+  expect screen.contains("Bring the equation to one of the six forms.")
+
+  undone = player.press("u").lines()
+  expect undone[3].contains("279 dirhams") and undone[4].contains("└ less 16 roots")
+  expect player.press("u").contains("There's no step to take back.")
+}
+
+test "a finished puzzle shows its account again" {
+  var player = Player.at(1)
+  _ = player.press("{right}{down}rnb")
+  (first, second, third) = (player.press("p"), player.press("n"), player.press("n"))
+  expect ["(1 move,", "1.  You restored", "The root is nine."].all(text => first.contains(text))
+  expect ["(1 move,", "1.  You balanced", "The root is seven."].all(text => second.contains(text))
+  expect third.contains("Puzzle 3 ") and player.app.work == App(4821, 3).work
+  expect [first, second, third].all(screen => screen.contains("2 of 6 forms reached"))
+}
+
+test "coming back finds the cursor where it was, but no hint or refusal" {
+  var player = Player.at(7)
+  screen = player.press(each("hpn", "{down}bpn"))
+  expect screen.contains("▸└ less 16 roots")
+  expect not screen.contains("Hint") and not screen.contains("Restore it first")
+  expect screen.contains("Bring the equation to one of the six forms.")
+}
+
+test "coming back to one of the first puzzles finds its own directions" {
+  var player = Player.at(3)
+  expect flowing(player.press("hnp")).contains(opening_text(3))
+}
+
+// The model is a game for each puzzle, which gets that puzzle's keys and is never left.
+test "each puzzle plays as if it were the only one" (seed: u8, first: u8, choices: List<u8>) {
+  var number = first % 24 + 1, alone = Map<Int, Player>()
+  var player = Player { app: App(seed, number), session: ui.Session.new((80, 24)) }
+  choosable = ["n", "p", "n", "p", up, down, left, right, "r", "b", "s", "u", "hr", "hb", "hs"]
+  for choice in choices.first_items(40) {
+    keys = choosable[choice % choosable.size]
+    _ = player.press(keys)
+    if keys == "n" { number += 1 }
+    if keys == "p" and number > 1 { number -= 1 }
+    edit model = alone.get_or_insert_by(number, () => Player {
+      app: App(seed, number),
+      session: ui.Session.new((80, 24)),
+    })
+
+    if keys != "n" and keys != "p" { _ = model.press(keys) }
+    expect player.app.number == number
+    expect player.app.work == model.app.work and player.app.cursor == model.app.cursor
+  }
 }
 
 test "the cursor is on a term after any keys, on any screen" (
@@ -307,7 +369,7 @@ test "the cursor is on a term after any keys, on any screen" (
   choices: List<u8>,
 ) {
   var player = Player { app: App(seed, Int(number) + 1), session: ui.Session.new((columns, rows)) }
-  choosable = [up, down, left, right, "r", "b", "s", "u", "hr", "hb", "hs", "n", "?"]
+  choosable = [up, down, left, right, "r", "b", "s", "u", "hr", "hb", "hs", "n", "p", "?"]
   for choice in choices.first_items(40) {
     _ = player.press(choosable[choice % choosable.size])
     expect player.app.work.current().has_place(player.app.cursor)
