@@ -10,7 +10,7 @@ const bold = Style { bold: true }
 const margin_columns = 4
 
 // The answer stays in sight, and the account below it scrolls.
-pub fn show(work: Attempt, end: Finish, columns: Size) {
+pub fn show(number: Int, work: Attempt, end: Finish, columns: Size) {
   form = end.standard.form
   ui.column(() => {
     lanes.show(work.current(), none, columns, 2)
@@ -20,7 +20,8 @@ pub fn show(work: Attempt, end: Finish, columns: Size) {
     ])
   })
 
-  ui.scroll("account", () => {
+  // A scroll's position goes by its name, so one puzzle's doesn't pass to the next.
+  ui.scroll("account {number}", () => {
     ui.text("Your steps ({score(work)})", style: bold)
     entry("", "At the start, {words.of_equation(work.start)}.")
     for at, step in work.steps {

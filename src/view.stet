@@ -67,7 +67,7 @@ fn help_page(edit app: App) {
 
 fn puzzle_page(edit app: App, columns: Size, is_roomy: Bool) {
   if app.work.finish() is some(end) {
-    account.show(app.work, end, columns)
+    account.show(app.number, app.work, end, columns)
     keys([
       ("↑↓", "scroll"),
       ("n", "next"),

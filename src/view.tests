@@ -327,6 +327,17 @@ test "a finished puzzle shows its account again" {
   expect [first, second, third].all(screen => screen.contains("2 of 6 forms reached"))
 }
 
+test "an account is shown from its top, however far it or another was scrolled" {
+  var player = Player.at(7, (80, 14))
+  _ = player.press("{"hrhbhs".repeat(2)}n")
+  eighth = player.press("hrhbhs".repeat(2))
+  expect eighth.contains("Your steps") and not player.press(down.repeat(3)).contains("Your steps")
+  expect player.press("p").contains("Your steps")
+  expect not player.press(down.repeat(3)).contains("Your steps")
+  expect player.press("n") == eighth
+  expect player.press(down.repeat(3) + each("pn", "np")) == eighth
+}
+
 test "coming back finds the cursor where it was, but no hint or refusal" {
   var player = Player.at(7)
   screen = player.press(each("hpn", "{down}bpn"))
