@@ -1,22 +1,14 @@
 // Draws the two lanes of an equation: a row for each term, with a picture of its amount.
 import extra/term_ui as ui
-import extra/tui { Color, Run, Style }
-import ./equation { Equation, Kind, Place, Quantity, Side }
+import extra/tui { Run, Style }
+import ./equation { Equation, Place, Quantity, Side }
+import ./pictures
 import ./words
 
 // On a narrower screen, one lane goes above the other.
 const side_by_side_columns = 66
 const label_columns = 19
 const border_rows = 2
-
-// `pieces` has the cells that show one, two or more of a kind, and `scrap` shows a part of one.
-data Tiles { pieces: Str, scrap: Str, color: Color }
-
-table tiles_of(kind: Kind) -> Tiles {
-  :square => Tiles { pieces: "■", scrap: "▪", color: :cyan }
-  :root   => Tiles { pieces: "|‖", scrap: "·", color: :green }
-  :number => Tiles { pieces: "⡀⡄⡆⡇⣇⣧⣷⣿", scrap: "·", color: :yellow }
-}
 
 // Side by side, the lanes are at least `rows` tall. Their height is fixed, so on a short screen
 // it's the rest of the page that's cut, and not a term.
@@ -51,7 +43,7 @@ fn show_lane(sides: Equation, side: Side, cursor: Place?) {
 
 fn term_row(sides: Equation, place: Place, is_chosen: Bool) -> List<Run> {
   quantity = sides.quantity(sides.term_at(place))
-  color = if place.shortfall is none { tiles_of(quantity.kind).color } else { :red }
+  color = if place.shortfall is none { pictures.color_of(quantity.kind) } else { :red }
   branch = match place.shortfall {
     none => ""
     some(at) if at + 1 < sides.lane(place.side).piles[place.pile].shortfalls.size => "├ less "
@@ -62,20 +54,11 @@ fn term_row(sides: Equation, place: Place, is_chosen: Bool) -> List<Run> {
   [
     Run { text: if is_chosen { "▸" } else { " " }, style: Style { bold: true } },
     Run { text, style: Style { color, reverse: is_chosen } },
-    Run { text: " {picture(quantity)}", style: Style { color } },
+    Run { text: " {pictures.draw(quantity, 1)}", style: Style { color } },
   ]
 }
 
 fn label(quantity: Quantity) -> Text {
   plural = if quantity.amount.is_over_one() { "s" } else { "" }
   "{quantity.amount} {words.noun(quantity.kind)}{plural}"
-}
-
-fn picture(quantity: Quantity) -> Text {
-  tiles = tiles_of(quantity.kind)
-  (pieces, count) = (tiles.pieces.char_list(), quantity.amount.whole())
-  var text = "{pieces[pieces.size - 1]}".repeat(count / pieces.size)
-  if count % pieces.size > 0 { text.push_char(pieces[count % pieces.size - 1]) }
-  if not quantity.amount.remainder().is_zero() { text.add(tiles.scrap) }
-  text
 }

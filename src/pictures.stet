@@ -1,0 +1,34 @@
+// The picture of an amount, in tiles, strokes or dots. Each mark stands for as many as the scale.
+import extra/tui { Color }
+import ./equation { Kind, Quantity }
+import ./fraction { Fraction, Natural, Positive }
+
+// `pieces` has the cells that show one, two or more marks, and `scrap` shows a part of one.
+data Tiles { pieces: Str, scrap: Str, color: Color }
+
+table tiles_of(kind: Kind) -> Tiles {
+  :square => Tiles { pieces: "■", scrap: "▪", color: :cyan }
+  :root   => Tiles { pieces: "|‖", scrap: "·", color: :green }
+  :number => Tiles { pieces: "⡀⡄⡆⡇⣇⣧⣷⣿", scrap: "·", color: :yellow }
+}
+
+data Marks { whole: Natural, has_scrap: Bool }
+
+pub fn color_of(kind: Kind) -> Color { tiles_of(kind).color }
+
+pub fn draw(quantity: Quantity, scale: Positive) -> Text {
+  (tiles, marks) = (tiles_of(quantity.kind), count_marks(quantity.amount, scale))
+  (pieces, count) = (tiles.pieces.char_list(), marks.whole)
+  var text = "{pieces[pieces.size - 1]}".repeat(count / pieces.size)
+  if count % pieces.size > 0 { text.push_char(pieces[count % pieces.size - 1]) }
+  if marks.has_scrap { text.add(tiles.scrap) }
+  if scale > 1 { text.add(" ×{scale}") }
+  text
+}
+
+fn count_marks(amount: Fraction, scale: Positive) -> Marks {
+  Marks {
+    whole: amount.whole() / scale,
+    has_scrap: amount.whole() % scale > 0 or not amount.remainder().is_zero(),
+  }
+}

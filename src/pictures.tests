@@ -1,0 +1,32 @@
+// What a student counts in a cell. Each bit of a Braille character is one of its dots.
+fn count_in(cell: Char) -> Int {
+  match cell {
+    '■' | '|' => 1
+    '‖' => 2
+    '\u{2800}'..='⣿' => u8(Int(cell) - 0x2800).count_ones()
+    else => 0
+  }
+}
+
+test "a picture has a mark for each whole one, and a scrap for any fraction" {
+  (kind, bottom) = (each(Kind.all), each(1, 2, 7))
+  for top in 1..=200 {
+    cells = draw(Quantity { kind, amount: Fraction(top, bottom) }, 1).char_list()
+    expect cells.sum(cell => count_in(cell)) == top / bottom
+    expect cells.count(cell => count_in(cell) == 0) == if top % bottom == 0 { 0 } else { 1 }
+  }
+}
+
+test "at another scale, a mark stands for that many, and the picture ends with the scale" {
+  (kind, bottom, scale) = (each(Kind.all), each(1, 2, 7), each(2, 5, 10, 100))
+  for top in 1..=800 {
+    text = draw(Quantity { kind, amount: Fraction(top, bottom) }, scale)
+    cells = (text.strip_suffix(" ×{scale}") else panic("{text} has no scale")).char_list()
+    expect cells.sum(cell => count_in(cell)) == top / (bottom * scale)
+    expect cells.count(cell => count_in(cell) == 0) == Int(top % (bottom * scale) > 0)
+  }
+}
+
+expect draw(Quantity { kind: :number, amount: Fraction(27, 1) }, 5) == "⣇· ×5"
+expect draw(Quantity { kind: :square, amount: Fraction(3, 1) }, 2) == "■▪ ×2"
+expect draw(Quantity { kind: :root, amount: Fraction(1, 1) }, 10) == "· ×10"
