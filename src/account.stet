@@ -13,7 +13,7 @@ const margin_columns = 4
 pub fn show(number: Int, work: Attempt, end: Finish, columns: Size) {
   form = end.standard.form
   ui.column(() => {
-    lanes.show(work.current(), none, columns, 2)
+    lanes.show(work, none, columns, 2)
     ui.styled_text([
       Run { text: "Form {form.number()}: {form.title}. ", style: bold },
       Run { text: words.of_roots(end.solution), style: Style { color: :green, bold: true } },

@@ -14,7 +14,21 @@ table tiles_of(kind: Kind) -> Tiles {
 
 data Marks { whole: Natural, has_scrap: Bool }
 
+// An amount, and the columns that its row has left for its picture.
+pub data Slot { quantity: Quantity, columns: Int }
+
+// 1, 2, 5, 10, 20, 50 and so on, as far as an Int goes.
+const scales: List<Positive> = List.filled_by(57, at => [1, 2, 5][at % 3] * Int(10).pow(at / 3))
+
 pub fn color_of(kind: Kind) -> Color { tiles_of(kind).color }
+
+// The smallest scale at which every picture of this kind fits, or none if there's no such scale. A
+// larger one may not fit where a smaller does, since the scale itself takes up room.
+pub fn choose_scale(kind: Kind, slots: [Slot]) -> Positive? {
+  scales.first_where(scale => slots.all(slot => slot.quantity.kind != kind or slot.fits(scale)))
+}
+
+fn Slot.fits(self, scale: Positive) -> Bool { draw(@quantity, scale).char_count() <= @columns }
 
 pub fn draw(quantity: Quantity, scale: Positive) -> Text {
   (tiles, marks) = (tiles_of(quantity.kind), count_marks(quantity.amount, scale))

@@ -98,7 +98,7 @@ fn heading(app: App) {
 }
 
 fn board(edit app: App, columns: Size, is_roomy: Bool) {
-  lanes.show(app.work.current(), app.cursor, columns, if is_roomy { lane_rows } else { 0 })
+  lanes.show(app.work, app.cursor, columns, if is_roomy { lane_rows } else { 0 })
 
   // The longest sentence needs every row down to the notice, so there's no gap between them. On a
   // smaller screen it's the first thing to be cut short, since the lanes say the same.

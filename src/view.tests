@@ -60,6 +60,67 @@ test "two shortfalls hang under one amount" {
   expect screen.contains("│ ├ less 1 1/2 roots ") and screen.contains("│ └ less 1 square ")
 }
 
+// The picture after this label.
+fn picture_of(screen: Str, label: Str) -> Text {
+  (_, some(rest)) = screen.cut_text("{label} ") else panic("there's no {label} in {screen}")
+  rest.cut_text("│").0.trim()
+}
+
+test "a large amount is drawn to a smaller scale, and dividing it by two halves its picture" {
+  var player = Player.at(3)
+  start = player.press("")
+  expect picture_of(start, "32 roots") == "‖‖‖‖‖‖‖‖ ×2" and picture_of(start, "2 squares") == "■■"
+  expect picture_of(start, "126 dirhams") == "⣿⣿⣿⣿⣿⣿⣿⣷ ×2"
+  end = player.press("{right}s")
+  expect end.contains("Your steps")
+  expect picture_of(end, "16 roots") == "‖‖‖‖ ×2" and picture_of(end, "1 square") == "■"
+  expect picture_of(end, "63 dirhams") == "⣿⣿⣿⣷· ×2"
+  expect player.press("np") == end
+}
+
+test "a kind has one scale for both lanes, and for its shortfalls" {
+  var player = Player.at(7)
+  start = player.press("")
+  expect picture_of(start, "279 dirhams") == "⣿⣿⣿⣿⣿⣿⣷· ×5"
+  expect picture_of(start, "less 27 dirhams") == "⣇· ×5"
+  expect picture_of(start, "less 16 roots") == "‖‖‖‖‖‖‖‖"
+  expect picture_of(player.press("{right}{down}r"), "306 dirhams") == "⣿⣿⣿⣿⣿⣿⣿⣇· ×5"
+}
+
+test "a scale outlasts the amount that called for it, until that step is undone" {
+  var player = Player("112 + xx = 9x - 8 + 100")
+  expect picture_of(player.press(""), "112 dirhams") == "⣿".repeat(14)
+  expect picture_of(player.press("hr"), "120 dirhams") == "⣿⣿⣿⣿⣿⣿⣿⡇ ×2"
+  expect picture_of(player.press("hb"), "20 dirhams") == "⣿⡄ ×2"
+  expect picture_of(player.press("uu"), "112 dirhams") == "⣿".repeat(14)
+}
+
+test "the scale follows the screen's width" {
+  var player = Player.at(3, (100, 30))
+  wide = player.press("")
+  expect picture_of(wide, "32 roots") == "‖".repeat(16) and not wide.contains("×")
+  expect picture_of(wide, "126 dirhams") == "⣿".repeat(15) + "⣧"
+  player.session.resize((80, 30))
+  narrowed = player.press("")
+  expect ["32 roots", "2 squares", "126 dirhams"].map(label => picture_of(narrowed, label))
+    == ["‖‖‖‖‖‖‖‖ ×2", "■■", "⣿⣿⣿⣿⣿⣿⣿⣷ ×2"]
+  player.session.resize((100, 30))
+  expect player.press("") == wide
+}
+
+test "where no scale fits there are no pictures, and no row ends in an ellipsis" {
+  var player = Player.at(3, (each(16..=26), 24))
+  rows = player.press("").lines().filter_map(line => line.split_text("│").get(1))
+  expect rows.map(row => flowing(row)) == ["▸32 roots", "2 squares", "126 dirhams"]
+}
+
+test "one kind's pictures may be left out while another's are drawn" {
+  var player = Player.at(3, (27, 24))
+  screen = player.press("")
+  expect ["32 roots", "2 squares", "126 dirhams"].map(label => picture_of(screen, label))
+    == ["", "■■", ""]
+}
+
 test "a narrow screen has one lane above the other" {
   var player = Player(dividing_ten, (40, 24))
   screen = player.press("")
