@@ -15,6 +15,10 @@ const sections = [
     "The root is the unknown, and the square is the root times itself. Plain numbers are counted in dirhams, which are coins. An amount may fall short, as in \"ten dirhams less a root\", but nothing is ever less than nothing.",
   ),
   (
+    "The pictures",
+    "A tile is a square, a stroke is a root and a dot is a dirham. If a picture ends in ×5, each of its marks stands for five, and likewise for other numbers. A small ▪ or · at the end is a part of a mark.",
+  ),
+  (
     "r  Restore (al-jabr)",
     "Point at a shortfall, and add it to both sides. Its own amount is made whole, and the other side grows. This move gave algebra its name.",
   ),

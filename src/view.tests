@@ -297,6 +297,11 @@ test "help opens and closes, and no move is made behind it" {
   expect player.press(each("?", "\x1b")).contains("▸2 squares")
 }
 
+test "the help says what a picture's scale means" {
+  expect flowing(screen_after("2xx = 18", "?").replace("┃", ""))
+    .contains("If a picture ends in ×5, each of its marks stands for five")
+}
+
 test "on a screen of 80 by 24, no words are cut off at any step" {
   var player = Player { app: App(each(0..5), each(1..=30)), session: ui.Session.new((80, 24)) }
   while moves.suggest(player.app.work.current()) is some(move) {
