@@ -1,12 +1,4 @@
-// What a student counts in a cell. Each bit of a Braille character is one of its dots.
-fn count_in(cell: Char) -> Int {
-  match cell {
-    '■' | '|' => 1
-    '‖' => 2
-    '\u{2800}'..='⣿' => u8(Int(cell) - 0x2800).count_ones()
-    else => 0
-  }
-}
+import ./reading { count_in }
 
 test "a picture has a mark for each whole one, and a scrap for any fraction" {
   (kind, bottom) = (each(Kind.all), each(1, 2, 7))

@@ -124,3 +124,13 @@ pub fn read_equation(text: Str) -> List<Row> {
   expect phrase.is_empty()
   rows
 }
+
+// What a student counts in a cell. Each bit of a Braille character is one of its dots.
+pub fn count_in(cell: Char) -> Int {
+  match cell {
+    '■' | '|' => 1
+    '‖' => 2
+    '\u{2800}'..='⣿' => u8(Int(cell) - 0x2800).count_ones()
+    else => 0
+  }
+}
