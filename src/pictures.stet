@@ -25,6 +25,12 @@ pub fn color_of(kind: Kind) -> Color { tiles_of(kind).color }
 // The smallest scale at which every picture of this kind fits, or none if there's no such scale. A
 // larger one may not fit where a smaller does, since the scale itself takes up room.
 pub fn choose_scale(kind: Kind, slots: [Slot]) -> Positive? {
+  claim if result is some(chosen) { scales.has(chosen) and all_fit(kind, slots, chosen) }
+  claim every scale in scales {
+    if all_fit(kind, slots, scale) { result is some(chosen) and chosen <= scale }
+  }
+
+  prove scales.is_sorted()
   scales.first_where(scale => slots.all(slot => slot.quantity.kind != kind or slot.fits(scale)))
 }
 
@@ -41,8 +47,28 @@ pub fn draw(quantity: Quantity, scale: Positive) -> Text {
 }
 
 fn count_marks(amount: Fraction, scale: Positive) -> Marks {
+  // As many whole marks as the scale goes into the amount, and a scrap if anything is left over.
+  claim result.whole * scale * amount.bottom <= amount.top
+  claim amount.top < (result.whole + 1) * scale * amount.bottom
+  claim result.has_scrap == not amount.is_ratio(result.whole * scale, 1)
+
   Marks {
     whole: amount.whole() / scale,
     has_scrap: amount.whole() % scale > 0 or not amount.remainder().is_zero(),
+  }
+}
+
+// What a student must be able to trust, at any one scale.
+pub proof fn more_never_looks_like_less(smaller: Fraction, larger: Fraction, scale: Positive) {
+  require smaller.is_less_than(larger)
+  claim count_marks(smaller, scale).whole <= count_marks(larger, scale).whole
+
+  prove smaller.whole() * larger.bottom <= larger.top
+  prove smaller.whole() <= larger.whole()
+}
+
+spec fn all_fit(kind: Kind, slots: [Slot], scale: Positive) -> Bool {
+  every slot in slots {
+    if slot.quantity.kind == kind { draw(slot.quantity, scale).char_count() <= slot.columns }
   }
 }
