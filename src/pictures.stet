@@ -64,7 +64,6 @@ pub proof fn more_never_looks_like_less(smaller: Fraction, larger: Fraction, sca
   claim count_marks(smaller, scale).whole <= count_marks(larger, scale).whole
 
   prove smaller.whole() * larger.bottom <= larger.top
-  prove smaller.whole() <= larger.whole()
 }
 
 spec fn all_fit(kind: Kind, slots: [Slot], scale: Positive) -> Bool {
