@@ -114,6 +114,14 @@ test "where no scale fits there are no pictures, and no row ends in an ellipsis"
   expect rows.map(row => flowing(row)) == ["▸32 roots", "2 squares", "126 dirhams"]
 }
 
+test "a short screen's ellipsis never lands on a picture that fills its row" {
+  var player = Player("2xx + 84 = 112 + 10x", (each(39, 80), each(1..=24)))
+  for keys in ["", "hbhs"] {
+    rows = player.press(keys).lines().filter(line => line.contains("│"))
+    expect rows.all(row => not row.contains("…"))
+  }
+}
+
 test "one kind's pictures may be left out while another's are drawn" {
   var player = Player.at(3, (27, 24))
   screen = player.press("")
