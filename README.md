@@ -25,11 +25,14 @@ It's best on a UTF-8 terminal of 80 by 24 or more. It saves nothing.
 | b | **Balance** like terms, by taking the smaller from both sides |
 | s | **Scale** to a single square, or to a single root if there are no squares |
 | u, h | Undo a step, or get a hint |
-| n, p | Go to the next or the previous puzzle |
+| n, p | Go to the next or the previous puzzle. Each keeps its steps until you quit |
 | ?, q | Read the help, or quit |
 
 The first three puzzles teach one move each, and each round of six has all six forms. Fractional
 factors come in at puzzle 13, and fractional roots at 19.
+
+A large amount is drawn to a smaller scale. In a picture that ends with "×5", each mark stands for
+five. A screen that's too narrow for a kind's pictures leaves them out.
 
 ## What's proved
 
@@ -56,6 +59,14 @@ The proofs are about the game's own values. They stop before anything is written
   amount that it moved and the equation that it left. A refusal, a hint or pointing adds nothing to
   it.
 - **Seeds.** Going to the next or the previous puzzle keeps the seed, and opens that seed's puzzle.
+- **Coming back.** A puzzle that you've visited has the steps and the cursor that you left it with,
+  and no hint or refusal. Any other opens at its start. No move, undo, hint or pointing in one puzzle
+  changes another.
+- **Scales.** The count of a picture's whole marks is how many times the scale goes into the amount,
+  and a part of one is called for just when something is left over. At one scale, a larger amount never
+  has a lower count. Given a kind's amounts and the room for each, the game finds the smallest of its
+  scales at which they all fit, if there is one, by drawing and measuring them. Gathering the amounts,
+  working out the room and drawing the marks are only tested.
 
 ## What's only tested
 
@@ -70,8 +81,12 @@ The proofs are about the game's own values. They stop before anything is written
 - That fractions are in lowest terms.
 - That every term is shown on any screen that has the rows for it, and that the equation's sentence
   is whole at 80 by 24.
-- Which key does what, the words for a refusal, where the cursor goes, the pictures, the marks on
-  the forms, the rest of the layout and the options.
+- That the pictures on the screen are whole, and that each kind's are at the smallest scale that has
+  fitted since the puzzle's start. The tests read them back at every width from 32 to 104 columns,
+  and at some others.
+- That an account is shown from its top when you come back to it.
+- Which key does what, the words for a refusal, where the cursor goes, the marks on the forms, the
+  rest of the layout and the options.
 
 Overflow is checked as the game runs, so no number wraps around. The proofs cover numbers that fit
 in 64 bits.
@@ -84,6 +99,7 @@ in 64 bits.
 | forms, solution | Recognizing and solving the six forms |
 | puzzles | Building a puzzle backward |
 | numerals, words | Everything in words |
+| pictures | An amount in marks, and the choice of a scale |
 | attempt, app | A player's steps, and the state of the interface |
 | view, lanes, account, guide, main | The screen and its keys |
 | proofs/ | The lemmas behind the claims |
