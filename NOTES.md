@@ -6,22 +6,28 @@ None.
 ## Rules that must always hold
 1. No move of mine, and no undo, gains or loses a positive solution.
 2. Every amount is an exact fraction, and nothing is ever rounded.
-3. I never meet a negative amount. A shortfall always hangs under an amount that's larger than it.
+3. I never meet a negative amount. A shortfall always hangs under an amount or a pair of amounts, and
+   at each root that's larger than its shortfalls together.
 4. A finished form is recognized whatever the order of its terms and its sides, and nothing else is.
-5. Every puzzle is built backward from a form, and I can finish it whatever moves I've made.
+5. Every puzzle but a teacher's is built backward from a form. I can finish any puzzle, a teacher's
+   too, whatever moves I've made.
 6. The solutions that I'm shown are the puzzle's positive solutions, all of them.
 7. The account at the end tells the steps that I took, in my order.
 8. Going to other puzzles and back never changes a puzzle's steps, and nothing that I do in one puzzle
    changes another's.
 9. No picture is cut off, and on one screen a larger amount never has fewer whole marks than a smaller
    one of its kind.
+10. A teacher's problem opens with exactly the terms that were written, in their order. It's refused
+    only for one of the README's reasons, and only if that's true of it.
 
 ## Other rules
 - A restored shortfall joins the other lane's amount of its kind, if there is one, so a lane never has
   two amounts of one kind.
-- Shortfalls nest one level deep, and are of another kind than the amount above them. They can't be
-  balanced or chosen for scaling, only restored.
-- An amount with a shortfall under it can't be balanced until that's restored.
+- Shortfalls nest one level deep, and are of another kind than the amount or the pair above them.
+  They can't be balanced or chosen for scaling, only restored.
+- An amount with a shortfall under it can't be balanced until that's restored, and nor can either of
+  a pair. They're then two ordinary amounts, in the same order. Until then, either may be scaled, or
+  be joined by a restored shortfall of its kind.
 - "Roots equal numbers" has no square, and is finished at a single root.
 - Scaling is allowed before the other moves, though it may then have to be done again.
 - Zero doesn't count as a root, so "a square equals five roots" has just one. The fifth form may have two,
@@ -29,7 +35,8 @@ None.
 - A refused move says why, and doesn't count. Nor does a hint or a step that was undone, and the
   account leaves them out.
 - A hint or a refusal is about the term that's pointed at, so it goes when I point at another.
-- A form that's been reached stays marked until the game ends.
+- A form that's been reached stays marked until the game ends. A teacher's problem that's already in
+  a form opens finished, with 0 moves, and marks that form when it's opened.
 - Each puzzle keeps its steps and its cursor until the game ends, and nothing is asked before I leave
   it. When I come back, the line under the lanes is its opening line, and a finished one shows its
   account from the top. One that I haven't visited opens at its start.
@@ -44,3 +51,8 @@ None.
   notice and the keys, before any term is. What's cut ends in an ellipsis. The six forms are listed
   only in the help.
 - Letter keys work in either case.
+- In a lesson, the heading counts the problems and has no seed, and n does nothing on the last. The
+  opening line is the story, or else "Bring the equation to one of the six forms.", and the account
+  has the story just above "At the start".
+- At 80 by 24, a teacher's problem shows every term and its opening line. Its sentence is cut short
+  if it has no room.
