@@ -10,8 +10,10 @@ pub type Side = left | right
 pub data Term { kind: Kind, parts: Positive }
 
 // An amount with the shortfalls that diminish it, as in "ten less a root". A shortfall has nowhere
-// else to be, so it can't stand alone.
-pub data Pile { term: Term, shortfalls: List<Term> = [] }
+// else to be, so it can't stand alone. With a partner, the two amounts are a pair, and share the
+// shortfalls.
+pub data Pile { term: Term, partner: Term? = none, shortfalls: List<Term> = [] }
+  where partner is none or shortfalls.size > 0
 
 pub data Lane { piles: List<Pile> }
 
@@ -22,8 +24,10 @@ pub data Equation { left: Lane, right: Lane, parts_per_whole: Positive = 1 }
 // A term as the player sees it.
 pub data Quantity { kind: Kind, amount: Fraction }
 
-// Where a term is: a pile's own amount, or one of the shortfalls under it.
-pub data Place { side: Side, pile: Size, shortfall: Size? = none }
+// Which of a pile's terms: its own amount, that one's partner, or one of the shortfalls under them.
+pub type Spot = amount | partner | shortfall(Size)
+
+pub data Place { side: Side, pile: Size, spot: Spot = :amount }
 
 // What a square, a root and a unit are worth at some value of the root, in a common measure.
 pub data Worth { square: Positive, root: Positive, number: Positive }
@@ -51,15 +55,41 @@ pub fn Worth.of_kind(self, kind: Kind) -> Positive {
   }
 }
 
-pub fn Lane.find(self, kind: Kind) -> Size? { @piles.find_where(pile => pile.term.kind == kind) }
+pub fn Pile.has_amount(self, kind: Kind) -> Bool { @term.kind == kind or @partner?.kind == kind }
+
+pub fn Pile.amount_of(self, kind: Kind) -> Term {
+  require @has_amount(kind)
+
+  if @partner is some(partner) and @term.kind != kind { partner } else { @term }
+}
+
+pub fn Pile.term_at(self, spot: Spot) -> Term? {
+  match spot {
+    :amount => @term
+    :partner => @partner
+    :shortfall(at) => @shortfalls.get(at)
+  }
+}
+
+// From top to bottom.
+fn Pile.spots(self) -> List<Spot> {
+  claim every spot: Spot { result.has(spot) == (@term_at(spot) is not none) }
+
+  var spots: List<Spot> = [:amount]
+  if @partner is not none { spots.push(:partner) }
+  for at in 0..@shortfalls.size { spots.push(:shortfall(at)) }
+  spots
+}
+
+pub fn Lane.find(self, kind: Kind) -> Size? { @piles.find_where(pile => pile.has_amount(kind)) }
 
 pub fn Lane.mentions(self, kind: Kind) -> Bool {
   claim result == (@amount(kind) + @lack(kind) > 0)
 
-  @piles.any(pile => pile.term.kind == kind or pile.shortfalls.any(term => term.kind == kind))
+  @piles.any(pile => pile.has_amount(kind) or pile.shortfalls.any(term => term.kind == kind))
 }
 
-// The term joins the lane's pile of its kind, or else starts a new one at the end.
+// The term joins the lane's amount of its kind, or else starts a new pile at the end.
 pub fn Lane.add(edit self, term: Term) {
   claim every worth: Worth { @value(worth) == (old self).value(worth) + term.value(worth) }
   claim every worth: Worth {
@@ -70,10 +100,16 @@ pub fn Lane.add(edit self, term: Term) {
   claim @shortfall_count() == (old self).shortfall_count()
   claim if (old self).is_tidy() { @is_tidy() }
 
-  if @find(term.kind) is some(at) {
-    @piles[at].term.parts += term.parts
-  } else {
+  at = @find(term.kind) else {
     @piles.push(Pile { term })
+    return
+  }
+
+  joined = Term { ..term, parts: @piles[at].amount_of(term.kind).parts + term.parts }
+  if @piles[at].term.kind == term.kind {
+    @piles[at].term = joined
+  } else {
+    @piles[at].partner = joined
   }
 }
 
@@ -98,7 +134,8 @@ pub fn Lane.take_away(edit self, at: Size, parts: Positive) {
   if parts < @piles[at].term.parts { @piles[at].term.parts -= parts } else { _ = @piles.remove(at) }
 }
 
-// Removes one of a pile's shortfalls and returns it, which adds that much to the lane.
+// Removes one of a pile's shortfalls and returns it, which adds that much to the lane. A pair that
+// has nothing left to share becomes two piles.
 pub fn Lane.make_good(edit self, at: Size, shortfall: Size) -> Term {
   require at < @piles.size and shortfall < @piles[at].shortfalls.size
   claim every worth: Worth {
@@ -113,6 +150,12 @@ pub fn Lane.make_good(edit self, at: Size, shortfall: Size) -> Term {
   claim @shortfall_count() == (old self).shortfall_count() - 1
   claim if (old self).is_tidy() { @is_tidy() }
 
+  if @piles[at].partner is some(partner) and @piles[at].shortfalls is [only] {
+    @piles[at] = Pile { term: @piles[at].term }
+    @piles.insert(at + 1, Pile { term: partner })
+    return only
+  }
+
   @piles[at].shortfalls.remove(shortfall)
 }
 
@@ -122,14 +165,13 @@ pub fn Equation.lane(self, side: Side) -> edit Lane {
 
 pub fn Equation.has_place(self, place: Place) -> Bool {
   pile = @lane(place.side).piles.get(place.pile) else return false
-  if place.shortfall is some(at) { at < pile.shortfalls.size } else { true }
+  pile.term_at(place.spot) is not none
 }
 
 pub fn Equation.term_at(self, place: Place) -> Term {
   require @has_place(place)
 
-  pile = @lane(place.side).piles[place.pile]
-  if place.shortfall is some(at) { pile.shortfalls[at] } else { pile.term }
+  @lane(place.side).piles[place.pile].term_at(place.spot) else never
 }
 
 // A lane's terms from top to bottom, with each pile's shortfalls right after it.
@@ -140,17 +182,11 @@ pub fn Equation.places(self, side: Side) -> List<Place> {
 
   var places = List<Place>()
   for at, pile in @lane(side).piles {
-    places.push(Place { side, pile: at })
-    for shortfall in 0..pile.shortfalls.size {
-      invariant every place: Place {
-        places.has(place)
-          == (place.side == side
-            and @has_place(place)
-            and (place.pile < at or (place.pile == at and (place.shortfall else -1) < shortfall)))
-      }
-
-      places.push(Place { side, pile: at, shortfall })
+    invariant every place: Place {
+      places.has(place) == (place.side == side and @has_place(place) and place.pile < at)
     }
+
+    places.append(pile.spots().map(spot => Place { side, pile: at, spot }))
   }
 
   places
@@ -174,7 +210,9 @@ pub fn Equation.quantity(self, term: Term) -> Quantity {
 pub spec fn Term.value(self, worth: Worth) -> Int { @parts * worth.of_kind(@kind) }
 
 pub spec fn Pile.value(self, worth: Worth) -> Int {
-  @term.value(worth) - @shortfalls.sum(shortfall => shortfall.value(worth))
+  @term.value(worth)
+    + (@partner?.value(worth) else 0)
+    - @shortfalls.sum(shortfall => shortfall.value(worth))
 }
 
 pub spec fn Lane.value(self, worth: Worth) -> Int { @piles.sum(pile => pile.value(worth)) }
@@ -182,7 +220,7 @@ pub spec fn Lane.value(self, worth: Worth) -> Int { @piles.sum(pile => pile.valu
 // How much more the left lane is worth than the right. It's 0 exactly at the solutions.
 pub spec fn Equation.tilt(self, worth: Worth) -> Int { @left.value(worth) - @right.value(worth) }
 
-// Every amount is larger than its shortfalls together.
+// Every amount, or pair of amounts, is larger than its shortfalls together.
 pub spec fn Lane.is_positive(self, worth: Worth) -> Bool {
   every pile in @piles { pile.value(worth) > 0 }
 }
@@ -229,8 +267,12 @@ pub spec fn Term.parts_of(self, kind: Kind) -> Int {
   if @kind == kind { @parts } else { 0 }
 }
 
+pub spec fn Pile.amount(self, kind: Kind) -> Int {
+  @term.parts_of(kind) + (@partner?.parts_of(kind) else 0)
+}
+
 // How much of a kind the lane has, leaving its shortfalls aside.
-pub spec fn Lane.amount(self, kind: Kind) -> Int { @piles.sum(pile => pile.term.parts_of(kind)) }
+pub spec fn Lane.amount(self, kind: Kind) -> Int { @piles.sum(pile => pile.amount(kind)) }
 
 // How much of a kind the lane is short of.
 pub spec fn Lane.lack(self, kind: Kind) -> Int {
@@ -252,12 +294,12 @@ pub spec fn Lane.differs_by(self, before: Lane, changed: Kind, amount: Int, lack
   }
 }
 
-// No two amounts are of one kind, and no shortfall is of the kind above it.
+// No two amounts are of one kind, and no shortfall is of a kind above it.
 pub spec fn Lane.is_tidy(self) -> Bool {
-  (every kind: Kind { @piles.count(pile => pile.term.kind == kind) <= 1 })
-    and every pile in @piles {
-      every shortfall in pile.shortfalls { shortfall.kind != pile.term.kind }
-    }
+  (every kind: Kind { @piles.count(pile => pile.has_amount(kind)) <= 1 }) and every pile in @piles {
+    pile.partner?.kind != pile.term.kind
+      and every shortfall in pile.shortfalls { not pile.has_amount(shortfall.kind) }
+  }
 }
 
 pub spec fn Equation.has_no_shortfalls(self) -> Bool {

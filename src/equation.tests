@@ -23,5 +23,11 @@ test "places run down each lane, with shortfalls under their amounts" {
   sides = parse("100 - 20x - xx + 2xx = 58")
   expect sides.all_places().map(place => sides.term_at(place).parts) == [100, 20, 1, 2, 58]
   expect not sides.has_place(Place { side: :right, pile: 1 })
-  expect not sides.has_place(Place { side: :left, pile: 1, shortfall: 0 })
+  expect not sides.has_place(Place { side: :left, pile: 1, spot: :shortfall(0) })
+}
+
+test "a pair's places come before its shortfall's" {
+  sides = parse("3x + 100 & 2xx - 20x = 58")
+  expect sides.all_places().map(place => sides.term_at(place).parts) == [3, 100, 2, 20, 58]
+  expect not sides.has_place(Place { side: :left, pile: 0, spot: :partner })
 }

@@ -85,7 +85,7 @@ fn term_row(
   scales: Scales,
 ) -> List<Run> {
   quantity = sides.quantity(sides.term_at(place))
-  color = if place.shortfall is none { pictures.color_of(quantity.kind) } else { :red }
+  color = if place.spot is :shortfall(_) { :red } else { pictures.color_of(quantity.kind) }
   picture = scales[quantity.kind].map(scale => " {pictures.draw(quantity, scale)}") else ""
   [
     Run { text: if is_chosen { "▸" } else { " " }, style: Style { bold: true } },
@@ -96,10 +96,11 @@ fn term_row(
 
 // The padding lines the pictures up. It stops at the border, or the row would end in an ellipsis.
 fn term_text(sides: Equation, place: Place, columns: Size) -> Text {
-  branch = match place.shortfall {
-    none => ""
-    some(at) if at + 1 < sides.lane(place.side).piles[place.pile].shortfalls.size => "├ less "
-    some(_) => "└ less "
+  pile = sides.lane(place.side).piles[place.pile]
+  branch = match place.spot {
+    :amount => if pile.partner is none { "" } else { "┌ " }
+    :partner => "├ "
+    :shortfall(at) => if at + 1 < pile.shortfalls.size { "├ less " } else { "└ less " }
   }
 
   width = (row_columns(place.side, columns) - pointer_columns).clamp(0, label_columns)

@@ -54,10 +54,10 @@ pub fn make(before: Equation, move: Move) -> Step {
 // Al-jabr: adds a shortfall to both sides, which makes good the amount that it diminished.
 fn restore(before: Equation, place: Place) -> Step {
   require before.has_place(place)
-  claim fails == (place.shortfall is none)
+  claim fails == (place.spot is not :shortfall(_))
   claim if succeeds { is_restoration(before, place, result) }
 
-  at = place.shortfall else fail Refusal.not_a_shortfall
+  :shortfall(at) = place.spot else fail Refusal.not_a_shortfall
   var after = before
   shortfall = after.lane(place.side).make_good(place.pile, at)
   after.lane(place.side.other()).add(shortfall)
@@ -69,15 +69,15 @@ fn balance(before: Equation, place: Place) -> Step {
   require before.has_place(place)
   claim if succeeds { is_balancing(before, place, result) }
 
-  if place.shortfall is not none { fail Refusal.is_a_shortfall }
-  near = before.lane(place.side).piles[place.pile]
-  far_at = before.lane(place.side.other()).find(near.term.kind) else fail Refusal.no_like_term
+  if place.spot is :shortfall(_) { fail Refusal.is_a_shortfall }
+  (near, kind) = (before.lane(place.side).piles[place.pile], before.term_at(place).kind)
+  far_at = before.lane(place.side.other()).find(kind) else fail Refusal.no_like_term
   far = before.lane(place.side.other()).piles[far_at]
 
   // What's left of a diminished amount could be less than its shortfall.
   if not near.shortfalls.is_empty() or not far.shortfalls.is_empty() { fail Refusal.is_diminished }
 
-  common = Term { kind: near.term.kind, parts: min(near.term.parts, far.term.parts) }
+  common = Term { kind, parts: min(near.term.parts, far.term.parts) }
   var after = before
   after.lane(place.side).take_away(place.pile, common.parts)
   after.lane(place.side.other()).take_away(far_at, common.parts)
@@ -93,7 +93,7 @@ fn scale(before: Equation, place: Place) -> Step {
 
   claim if succeeds { is_scaling(before, place, result) }
 
-  if place.shortfall is not none { fail Refusal.is_a_shortfall }
+  if place.spot is :shortfall(_) { fail Refusal.is_a_shortfall }
   term = before.term_at(place)
   if term.kind != leading_kind(before) { fail Refusal.not_the_leading_kind }
   if term.parts == before.parts_per_whole { fail Refusal.already_single }
@@ -236,23 +236,24 @@ spec fn will_be_single(sides: Equation) -> Bool {
 pub spec fn refusal(sides: Equation, move: Move) -> Refusal? {
   Move { action, place } = move
   if action is :restore {
-    return if place.shortfall is none { :not_a_shortfall } else { none }
+    return if place.spot is :shortfall(_) { none } else { :not_a_shortfall }
   }
 
-  if place.shortfall is not none { return :is_a_shortfall }
+  if place.spot is :shortfall(_) { return :is_a_shortfall }
   near = sides.lane(place.side).piles.get(place.pile) else return none
+  term = near.term_at(place.spot) else return none
   if action is :balance {
-    far = like_term(sides, place.side, near.term.kind) else return :no_like_term
+    far = like_term(sides, place.side, term.kind) else return :no_like_term
     return if near.shortfalls.size + far.shortfalls.size > 0 { :is_diminished } else { none }
   }
 
   has_squares = square_parts(sides) > 0
-  if near.term.kind != (if has_squares { :square } else { :root }) { return :not_the_leading_kind }
-  if near.term.parts == sides.parts_per_whole { :already_single } else { none }
+  if term.kind != (if has_squares { :square } else { :root }) { return :not_the_leading_kind }
+  if term.parts == sides.parts_per_whole { :already_single } else { none }
 }
 
 spec fn like_term(sides: Equation, side: Side, kind: Kind) -> Pile? {
-  sides.lane(side.other()).piles.first_where(pile => pile.term.kind == kind)
+  sides.lane(side.other()).piles.first_where(pile => pile.has_amount(kind))
 }
 
 spec fn square_parts(sides: Equation) -> Int {
@@ -273,7 +274,7 @@ pub spec fn carries_out(before: Equation, move: Move, step: Step) -> Bool {
 // The chosen shortfall goes, the other lane gains as much, and the deed names it.
 spec fn is_restoration(before: Equation, place: Place, step: Step) -> Bool {
   if not before.has_place(place) { return false }
-  at = place.shortfall else return false
+  :shortfall(at) = place.spot else return false
   (near, far, term) = (place.side, place.side.other(), before.term_at(place))
   (after, host) = (step.after, before.lane(near).piles[place.pile])
   step.deed is :restored(told)
@@ -282,9 +283,21 @@ spec fn is_restoration(before: Equation, place: Place, step: Step) -> Bool {
     and after.lane(near).piles.get(place.pile) is some(pile)
     and pile.term == host.term
     and pile.shortfalls == host.shortfalls.without(at)
+    and keeps_partner(after.lane(near), place.pile, host.partner)
     and after.lane(near).differs_by(before.lane(near), term.kind, amount: 0, lack: -term.parts)
     and after.lane(far).differs_by(before.lane(far), term.kind, amount: term.parts, lack: 0)
     and after.shortfall_count() == before.shortfall_count() - 1
+}
+
+// A pair stays one while it has a shortfall, and then its second amount stands right after its
+// first.
+spec fn keeps_partner(after: Lane, at: Size, partner: Term?) -> Bool {
+  pile = after.piles.get(at) else return false
+  if pile.shortfalls.is_empty() and partner is some(term) {
+    after.piles.get(at + 1) is some(next) and next.term == term and next.shortfalls.is_empty()
+  } else {
+    pile.partner == partner
+  }
 }
 
 // Each lane loses the smaller of the two like terms, and the deed names it.

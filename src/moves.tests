@@ -65,3 +65,28 @@ test "the suggestion is to restore, then to balance, then to scale" {
   expect suggest(parse("21 + xx = 10x")) is none
   expect fewest(parse("100 - 20x + 2xx = 58")) == 3
 }
+
+test "restoring a pair's shortfall leaves two ordinary amounts, where the pair was" {
+  expect after("100 & 2xx - 20x = 58", :restore, 2) == "100 + 2xx = 58 + 20x"
+  expect after("100 & 2xx - 20x + 2x = 64", :restore, 2) == "100 + 2xx + 2x = 64 + 20x"
+  expect after("64 = 2x + 2xx & 100 - 20x", :restore, 4) == "64 + 20x = 2x + 2xx + 100"
+}
+
+test "a restored shortfall joins either amount of a pair" {
+  expect after("100 & 2xx - 20x = 30x - 7", :restore, 4) == "107 & 2xx - 20x = 30x"
+  expect after("100 & 2xx - 20x = 30x - xx", :restore, 4) == "100 & 3xx - 20x = 30x"
+  expect after("100 & 2xx - 20x = 64 - 2x", :restore, 4) == "100 & 2xx - 20x + 2x = 64"
+}
+
+test "neither of a pair can be balanced, from either lane" {
+  expect after("100 & 2xx - 20x = 58 + xx", :balance, each(0, 1, 3, 4)) fails :is_diminished
+  expect after("100 & 2xx - 20x = 58", :balance, 1) fails :no_like_term
+  expect after("100 & 2xx - 20x = 58", :restore, each(0, 1)) fails :not_a_shortfall
+}
+
+test "either of a pair can be scaled" {
+  expect after("100 & 2xx - 20x = 58", :scale, 1) == "50 & xx - 10x = 29"
+  expect after("2xx & 100 - 20x = 58", :scale, 0) == "xx & 50 - 10x = 29"
+  expect after("50 & xx - 10x = 29", :scale, 1) fails :already_single
+  expect after("9 & 2xx - 3x = 4x", :scale, each(0, 3)) fails :not_the_leading_kind
+}

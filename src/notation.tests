@@ -1,5 +1,5 @@
 // Helpers for tests: equations in modern notation, such as "100 - 20x + 2xx = 58". Each `-` is a
-// shortfall under the last amount before it.
+// shortfall under the last amount before it, and `&` joins a pair, as in "100 & 2xx - 20x = 58".
 import ./equation { Equation, Kind, Lane, Pile, Term }
 import ./fraction { Fraction }
 
@@ -25,8 +25,13 @@ fn parse_term(word: Str) -> Term {
 fn parse_lane(text: Str) -> Lane {
   Lane {
     piles: text.split_text(" + ").map(pile => {
-      terms = pile.split_text(" - ").map(word => parse_term(word))
-      Pile { term: terms[0], shortfalls: terms[1..] }
+      parts = pile.split_text(" - ")
+      (first, second) = parts[0].cut_text(" & ")
+      Pile {
+        term: parse_term(first),
+        partner: second.map(word => parse_term(word)),
+        shortfalls: parts[1..].map(word => parse_term(word)),
+      }
     }),
   }
 }
@@ -45,8 +50,10 @@ fn write_term(sides: Equation, term: Term) -> Text {
 
 fn write_lane(sides: Equation, lane: Lane) -> Text {
   piles = lane.piles.map(pile => {
-    terms: List<Term> = [pile.term]
-    (terms + pile.shortfalls).map(term => write_term(sides, term)).join(" - ")
+    var text = write_term(sides, pile.term)
+    if pile.partner is some(partner) { text.add(" & {write_term(sides, partner)}") }
+    for shortfall in pile.shortfalls { text.add(" - {write_term(sides, shortfall)}") }
+    text
   })
 
   piles.join(" + ")

@@ -60,6 +60,14 @@ test "two shortfalls hang under one amount" {
   expect screen.contains("│ ├ less 1 1/2 roots ") and screen.contains("│ └ less 1 square ")
 }
 
+test "a pair is bracketed above its shortfall" {
+  expect screen_after("100 & 2xx - 20x = 58", down).lines()[3..6] == [
+    " │ ┌ 100 dirhams       ⣿⣿⣿⣿⣿⣿⣿⣿⣿⣿⣿⣿⡇ │ ══ │ 58 dirhams          ⣿⣿⣿⣿⣿⣿⣿⡄      │",
+    " │▸├ 2 squares         ■■            │    │                                   │",
+    " │ └ less 20 roots     ‖‖‖‖‖‖‖‖‖‖    │    │                                   │",
+  ]
+}
+
 // The picture after this label.
 fn picture_of(screen: Str, label: Str) -> Text {
   (_, some(rest)) = screen.cut_text("{label} ") else panic("there's no {label} in {screen}")

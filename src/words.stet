@@ -32,6 +32,10 @@ fn of_lane(sides: Equation, lane: Lane) -> Text {
     }
 
     text.add(of_quantity(sides.quantity(pile.term)))
+    if pile.partner is some(partner) {
+      text.add(" and {of_quantity(sides.quantity(partner))} together")
+    }
+
     for index, shortfall in pile.shortfalls {
       text.add(if index == 0 { " less " } else { " and less " })
       text.add(of_quantity(sides.quantity(shortfall)))
@@ -43,7 +47,9 @@ fn of_lane(sides: Equation, lane: Lane) -> Text {
 
 // Such as "a square and ten roots equal thirty-nine dirhams".
 pub fn of_equation(sides: Equation) -> Text {
-  is_singular = sides.left.piles is [only] and not sides.quantity(only.term).amount.is_over_one()
+  is_singular = sides.left.piles is [only]
+    and only.partner is none
+    and not sides.quantity(only.term).amount.is_over_one()
   verb = if is_singular { "equals" } else { "equal" }
   "{of_lane(sides, sides.left)} {verb} {of_lane(sides, sides.right)}"
 }

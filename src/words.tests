@@ -33,6 +33,13 @@ test "it's clear where a shortfall ends" {
     == "twenty dirhams less a root and less a square equal eight dirhams"
 }
 
+test "a pair falls short together, and takes a plural verb" {
+  expect said("100 & 2xx - 20x + 2x = 64")
+    == "one hundred dirhams and two squares together less twenty roots, and two roots equal sixty-four dirhams"
+  expect said("xx & 9 - 2x = 8")
+    == "a square and nine dirhams together less two roots equal eight dirhams"
+}
+
 test "a puzzle reads back from its sentence, in parts of any size" (
   seed: Int,
   number: u8,

@@ -22,8 +22,10 @@ proof fn nothing_to_restore(sides: Equation) {
 
   prove every side: Side {
     every at, pile in sides.lane(side).piles {
-      is_allowed(sides, Move { action: :restore, place: Place { side, pile: at, shortfall: 0 } })
-        == (pile.shortfalls.size > 0)
+      is_allowed(sides, Move {
+        action: :restore,
+        place: Place { side, pile: at, spot: :shortfall(0) },
+      }) == (pile.shortfalls.size > 0)
     }
   }
 }
