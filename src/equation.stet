@@ -205,6 +205,21 @@ pub fn Equation.quantity(self, term: Term) -> Quantity {
   Quantity { kind: term.kind, amount: Fraction(term.parts, @parts_per_whole) }
 }
 
+pub fn Equation.has_no_negatives(self, worth: Worth) -> Bool {
+  claim result == @is_positive(worth)
+
+  @left.piles.all(pile => pile.outweighs_shortfalls(worth))
+    and @right.piles.all(pile => pile.outweighs_shortfalls(worth))
+}
+
+fn Pile.outweighs_shortfalls(self, worth: Worth) -> Bool {
+  @term.weight(worth) + (@partner?.weight(worth) else 0)
+    > @shortfalls.sum(shortfall => shortfall.weight(worth))
+}
+
+// A lesson's root can be in the millions, and then one term can nearly fill an Int.
+fn Term.weight(self, worth: Worth) -> i128 { i128(@parts) * worth.of_kind(@kind) }
+
 // What an equation means, for the claims. Values are counted in parts.
 
 pub spec fn Term.value(self, worth: Worth) -> Int { @parts * worth.of_kind(@kind) }

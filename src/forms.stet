@@ -82,6 +82,26 @@ fn parts_of(piles: [Pile], kind: Kind) -> Natural {
   piles.sum(pile => if pile.term.kind == kind { pile.term.parts } else { 0 })
 }
 
+// The form that an equation comes to, given how much more of each kind one lane has than the other.
+// It's none unless each lane has more of something.
+pub fn reduce(squares: Int, roots: Int, numbers: Int) -> Standard? {
+  leading = if squares != 0 { squares } else { roots }
+  way = leading.sign()
+  form = try form_with_signs(way * squares.sign(), way * roots.sign(), way * numbers.sign())
+  Standard { form, roots: roots.abs(), numbers: numbers.abs(), parts_per_whole: leading.abs() }
+}
+
+// A kind is 1 if it ends up in the leading kind's lane, and -1 if in the other.
+table form_with_signs(squares: Int, roots: Int, numbers: Int) -> Form? {
+  1 | -1 | 0  => :squares_equal_roots
+  1 | 0  | -1 => :squares_equal_numbers
+  0 | 1  | -1 => :roots_equal_numbers
+  1 | 1  | -1 => :squares_and_roots_equal_numbers
+  1 | -1 | 1  => :squares_and_numbers_equal_roots
+  1 | -1 | -1 => :roots_and_numbers_equal_squares
+  _ | _  | _  => none
+}
+
 // The forms as the book defines them, for the claims.
 
 // Whether the form's sides are equal when a square, a root and a unit are worth this much.

@@ -212,7 +212,7 @@ fn with_a_shortfall(
         if not is_tangled and sides.lane(side).find(kind) is not none { continue }
         carried = amounts_to_carry(far, sides.parts_per_whole)
           .map(parts => carry(sides, side, host, source, parts))
-          .filter(after => worths.all(worth => has_no_negatives(after, worth)))
+          .filter(after => worths.all(worth => after.has_no_negatives(worth)))
         if not carried.is_empty() { ways.push(carried) }
       }
     }
@@ -250,18 +250,6 @@ fn carry(sides: Equation, side: Side, host: Size, source: Size, parts: Positive)
   after.lane(side.other()).take_away(source, parts)
   after.lane(side).piles[host].shortfalls.push(Term { kind, parts })
   after
-}
-
-fn has_no_negatives(sides: Equation, worth: Worth) -> Bool {
-  claim result == sides.is_positive(worth)
-
-  sides.left.piles.all(pile => outweighs_shortfalls(pile, worth))
-    and sides.right.piles.all(pile => outweighs_shortfalls(pile, worth))
-}
-
-fn outweighs_shortfalls(pile: Pile, worth: Worth) -> Bool {
-  pile.term.parts * worth.of_kind(pile.term.kind)
-    > pile.shortfalls.sum(shortfall => shortfall.parts * worth.of_kind(shortfall.kind))
 }
 
 fn pick<T: Copy>(items: [T], edit rng: Rng) -> T { items[rng.below(items.size)] }
