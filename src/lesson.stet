@@ -1,0 +1,67 @@
+// A teacher's lesson: a problem on each line, all of which are checked before any is played.
+import unicode
+import ./problem { Flaw, Problem }
+import ./wording { TooLarge, Unreadable }
+
+pub type Lesson { pub readonly problems: List<Problem> } where problems.size > 0
+
+// `bad_lines` has a message for each, in order.
+pub type Rejection = bad_lines(List<Text>) | no_problems
+
+// Fails with a Rejection.
+pub fn Lesson.new(text: Str) -> Lesson {
+  var problems = List<Problem>(), messages = List<Text>()
+  for at, line in text.lines() {
+    if unicode.trim(line).is_empty() or line.starts_with("#") { continue }
+    found = read_problem(line) catch e {
+      reason = match e {
+        Unreadable(needed) => "can't be read: {unreadable_text(needed)}"
+        TooLarge(excess) => "too large: {too_large_text(excess)}"
+        Flaw(flaw) => flaw_text(flaw)
+      }
+
+      messages.push("line {at + 1}: {reason}")
+      continue
+    }
+
+    problems.push(found)
+  }
+
+  if not messages.is_empty() { fail Rejection.bad_lines(messages) }
+  if problems.is_empty() { fail Rejection.no_problems }
+  Lesson { problems }
+}
+
+fn read_problem(line: Str) -> Problem {
+  worded = wording.read_line(line)
+  Problem(worded.sides, worded.story)
+}
+
+table unreadable_text(needed: Unreadable) -> Str {
+  :plain_story      => "a story can't have a tab or any other control character"
+  :two_sides        => "a problem is two sides joined by \"=\", after any story and its colon"
+  :number           => "a term begins with a positive number, such as 3, 7/12 or 2 7/9"
+  :kind             => "a term's number is followed by square, root or dirham"
+  :joining_word     => "terms are joined by \"and\" or \"less\""
+  :pair             => "brackets hold two amounts joined by \"and\""
+  :shared_shortfall => "a pair in brackets is followed by \"less\" and its shortfall"
+}
+
+fn too_large_text(excess: TooLarge) -> Text {
+  match excess {
+    :number => "a term's number is over {wording.max_number}"
+    :denominator => "the least common denominator is over {wording.max_denominator}"
+    :shortfalls => "a side has more than {wording.max_shortfalls} shortfalls"
+    :story => "the story is over {wording.max_story_chars} characters"
+  }
+}
+
+fn flaw_text(flaw: Flaw) -> Text {
+  match flaw {
+    :repeats_a_kind => "repeats a kind"
+    :always_true => "every number solves it"
+    :no_positive_root => "has no positive root"
+    :irrational_root => "its root isn't a fraction"
+    :outweighed_at(root) => "at the root {root}, a shortfall isn't smaller than what it diminishes"
+  }
+}
