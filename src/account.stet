@@ -10,7 +10,7 @@ const bold = Style { bold: true }
 const margin_columns = 4
 
 // The answer stays in sight, and the account below it scrolls.
-pub fn show(number: Int, work: Attempt, end: Finish, columns: Size) {
+pub fn show(number: Int, story: Str?, work: Attempt, end: Finish, columns: Size) {
   form = end.standard.form
   ui.column(() => {
     lanes.show(work, none, columns, 2)
@@ -23,6 +23,7 @@ pub fn show(number: Int, work: Attempt, end: Finish, columns: Size) {
   // A scroll's position goes by its name, so one puzzle's doesn't pass to the next.
   ui.scroll("account {number}", () => {
     ui.text("Your steps ({score(work)})", style: bold)
+    if story is some(told) { entry("", told) }
     entry("", "At the start, {words.of_equation(work.start)}.")
     for at, step in work.steps {
       entry("{at + 1}.", "{words.of_deed(step.deed)} Then {words.of_equation(step.after)}.")

@@ -1,10 +1,10 @@
 // The state of the interface, and what the player can do to it. It knows nothing about the screen.
 import ./attempt { Attempt }
+import ./course { Course }
 import ./equation { Place, Side }
 import ./forms { Form }
 import ./fraction { Positive }
 import ./moves { Action, Deed, Move, Refusal }
-import ./puzzles
 
 // What the game has to say, under the lanes.
 pub type Notice = opening | did(Deed) | refused(Refusal) | hint(Action) | undid | nothing_to_undo
@@ -16,7 +16,7 @@ data Progress { work: Attempt, cursor: Place }
 
 // The cursor is always on a term of the current equation.
 pub type App {
-  pub readonly seed: Int,
+  pub readonly course: Course,
   pub readonly number: Positive,
   pub readonly work: Attempt,
   pub readonly cursor: Place = Place { side: :left, pile: 0 },
@@ -27,6 +27,7 @@ pub type App {
   // The other puzzles that have been visited. They're frozen, since each key copies the App.
   set_aside: Map<Positive, Frozen<Progress>> = Map(),
 }
+  claim @number <= @course.last_number()
   // A hint or a refusal is true of the term that's pointed at, for as long as it's shown.
   claim match @notice {
     :hint(action) => moves.is_first_allowed(@work.current(), Move { action, place: @cursor })
@@ -37,23 +38,33 @@ pub type App {
   }
 
 pub fn App.new(seed: Int, number: Positive) -> App {
-  claim result.is_at_start_of(seed, number) and result.set_aside.is_empty()
+  claim result.is_at_start_of(:seeded(seed), number) and result.set_aside.is_empty()
 
-  App.working_on(seed, number, Attempt(puzzles.build(seed, number).start))
+  App.starting(:seeded(seed), number)
+}
+
+pub fn App.starting(course: Course, number: Positive) -> App {
+  require number <= course.last_number()
+  claim result.is_at_start_of(course, number) and result.set_aside.is_empty()
+  claim result.has_marked(Set())
+
+  var app = App { course, number, work: Attempt(course.start(number)) }
+  app.mark_form()
+  app
 }
 
 pub fn App.working_on(seed: Int, number: Positive, take work: Attempt) -> App {
-  App { seed, number, work }
+  App { course: :seeded(seed), number, work }
 }
 
 pub fn App.next_puzzle(edit self) {
-  claim if old @number < Int.max_value() {
+  claim if old @number < (old @course).last_number() {
     @has_turned_to(old @number + 1, old self)
   } else {
     identical(self, old self)
   }
 
-  if @number < Int.max_value() { @open(@number + 1) }
+  if @number < @course.last_number() { @open(@number + 1) }
 }
 
 pub fn App.previous_puzzle(edit self) {
@@ -67,15 +78,22 @@ pub fn App.previous_puzzle(edit self) {
 }
 
 fn App.open(edit self, number: Positive) {
-  claim @has_turned_to(number, old self) and identical(@reached, old @reached)
+  require number <= @course.last_number()
+  claim @has_turned_to(number, old self) and @has_marked(old @reached)
 
   @set_aside[@number] = Frozen.of(Progress { work: @work, cursor: @cursor })
   opened = match @set_aside.swap_remove(number) {
-    some(left) => App { seed: @seed, number, work: left.work, cursor: left.cursor }
-    none => App(@seed, number)
+    some(left) => App { course: @course, number, work: left.work, cursor: left.cursor }
+    none => App.starting(@course, number)
   }
 
   self = App { ..opened, reached: @reached, set_aside: @set_aside }
+  @mark_form()
+}
+
+// A move may finish a puzzle, and a teacher's may be finished as it opens.
+fn App.mark_form(edit self) {
+  if @work.finish() is some(end) { _ = @reached.add(end.standard.form) }
 }
 
 pub fn App.act(edit self, action: Action) {
@@ -97,7 +115,7 @@ pub fn App.act(edit self, action: Action) {
   }
 
   @notice = :did(@work.steps[@work.steps.size - 1].deed)
-  if @work.finish() is some(end) { _ = @reached.add(end.standard.form) }
+  @mark_form()
   @point_at(@cursor.side, row)
 }
 
@@ -149,16 +167,23 @@ fn App.point_at(edit self, side: Side, row: Int) {
 
 // Which puzzle the player is on, for the claims.
 
-pub spec fn App.is_at_start_of(self, seed: Int, number: Positive) -> Bool {
-  @seed == seed
+pub spec fn App.is_at_start_of(self, course: Course, number: Positive) -> Bool {
+  @course == course
     and @number == number
-    and @work.start == puzzles.build(seed, number).start
+    and course.begins_with(number, @work.start)
     and @work.steps.is_empty()
+}
+
+// Just those forms are marked, and the one that this puzzle is in, if it's finished.
+spec fn App.has_marked(self, before: Set<Form>) -> Bool {
+  every form: Form {
+    @reached.has(form) == (before.has(form) or forms.is_in_form(@work.current(), form))
+  }
 }
 
 // It's the same puzzle, and no other has been touched.
 pub spec fn App.is_same_puzzle(self, before: App) -> Bool {
-  @seed == before.seed
+  @course == before.course
     and @number == before.number
     and @work.start == before.work.start
     and identical(@set_aside, before.set_aside)
@@ -166,10 +191,10 @@ pub spec fn App.is_same_puzzle(self, before: App) -> Bool {
 
 // That puzzle is open as it was left, or else at its start, and every other is kept as it was.
 pub spec fn App.has_turned_to(self, number: Positive, before: App) -> Bool {
-  @seed == before.seed
+  @course == before.course
     and @number == number
     and @notice == :opening
-    and (before.progress(number) is not none or @is_at_start_of(before.seed, number))
+    and (before.progress(number) is not none or @is_at_start_of(before.course, number))
     and every other: Positive {
       @progress(other) == before.progress(other)
         or (other == number and before.progress(other) is none)

@@ -2,7 +2,7 @@
 import extra/term_ui as ui
 import extra/tui { Run, Style }
 import ./account
-import ./app { App, Notice }
+import ./app { App }
 import ./forms { Form }
 import ./guide
 import ./lanes
@@ -34,11 +34,13 @@ table hint_text(action: Action) -> Str {
   :scale   => "Hint: there should be just one of these. Press s to scale."
 }
 
+const plain_opening = "Bring the equation to one of the six forms."
+
 table opening_text(number: Int) -> Str {
   1    => "A shortfall hangs under the amount that it diminishes. Point at it with the arrows, and press r to restore it by adding it to both sides."
   2    => "Both sides have an amount of the same kind. Point at either, and press b to take the smaller from both."
   3    => "A standard form has a single square, or with no squares a single root. Point at them, and press s to scale."
-  else => "Bring the equation to one of the six forms."
+  else => plain_opening
 }
 
 // This runs again after every key, so the state changes only inside a handler.
@@ -67,7 +69,7 @@ fn help_page(edit app: App) {
 
 fn puzzle_page(edit app: App, columns: Size, is_roomy: Bool) {
   if app.work.finish() is some(end) {
-    account.show(app.number, app.work, end, columns)
+    account.show(app.number, app.course.story(app.number), app.work, end, columns)
     keys([
       ("↑↓", "scroll"),
       ("n", "next"),
@@ -86,12 +88,17 @@ fn puzzle_page(edit app: App, columns: Size, is_roomy: Bool) {
 }
 
 fn heading(app: App) {
+  (total, origin) = match app.course {
+    :seeded(seed) => ("", "   seed {seed}")
+    :taught(_) => (" of {app.course.last_number()}", "")
+  }
+
   ui.styled_text(
     [
       Run { text: "Restore and Balance", style: bold },
-      Run { text: "   Puzzle {app.number}" },
+      Run { text: "   Puzzle {app.number}{total}" },
       Run { text: "   {app.reached.size} of {Form.all.size} forms reached" },
-      Run { text: "   seed {app.seed}", style: faint },
+      Run { text: origin, style: faint },
     ],
     wraps: false,
   )
@@ -108,7 +115,7 @@ fn board(edit app: App, columns: Size, is_roomy: Bool) {
     })
 
     is_urgent = app.notice.is_about_the_cursor()
-    ui.text(notice_text(app.notice, app.number), style: Style { bold: is_urgent })
+    ui.text(notice_text(app), style: Style { bold: is_urgent })
   })
 
   if is_roomy { guide.show_forms(app.reached) }
@@ -127,9 +134,12 @@ fn board(edit app: App, columns: Size, is_roomy: Bool) {
   if is_letter('h') { app.hint() }
 }
 
-fn notice_text(notice: Notice, number: Int) -> Text {
-  match notice {
-    :opening => opening_text(number)
+fn notice_text(app: App) -> Text {
+  match app.notice {
+    :opening => match app.course {
+      :seeded(_) => opening_text(app.number)
+      :taught(_) => app.course.story(app.number) else plain_opening
+    }
     :did(deed) => words.of_deed(deed)
     :refused(refusal) => refusal_text(refusal)
     :hint(action) => hint_text(action)

@@ -324,7 +324,7 @@ test "on a screen of 80 by 24, no words are cut off at any step" {
     for keys in ["", "h"] {
       screen = flowing(player.press(keys))
       expect screen.contains(words.sentence(words.of_equation(player.app.work.current())))
-      expect screen.contains(notice_text(player.app.notice, player.app.number))
+      expect screen.contains(notice_text(player.app))
     }
 
     player.app.act(move.action)
@@ -365,7 +365,7 @@ test "nor is any sentence or deed, after any order of moves" {
       var player = Player { app: next, session: ui.Session.new((80, 24)) }
       screen = flowing(player.press(""))
       expect screen.contains(words.sentence(words.of_equation(next.work.current())))
-      expect screen.contains(notice_text(next.notice, number))
+      expect screen.contains(notice_text(next))
       if seen.add(write(next.work.current())) { waiting.push(next) }
     }
   }

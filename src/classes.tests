@@ -1,0 +1,150 @@
+// Plays a teacher's lessons by the keys, at 80 by 24.
+import extra/term_ui as ui
+import ./app { App }
+import ./lesson { Lesson }
+import ./view
+
+const sample: Str = embed "../lessons/al-khwarizmi.txt"
+
+const up = "\x1b[A"
+const down = "\x1b[B"
+const right = "\x1b[C"
+
+const plain_opening = "Bring the equation to one of the six forms."
+const dividing_ten = "I divided ten into two parts, and their squares came to fifty-eight"
+
+type Pupil { app: App, session: ui.Session }
+
+fn Pupil.new(text: Str, number: Int = 1) -> Pupil {
+  Pupil {
+    app: App.starting(:taught(Frozen.of(Lesson(text))), number),
+    session: ui.Session.new((80, 24)),
+  }
+}
+
+// Returns the screen after these keys.
+fn Pupil.press(edit self, keys: Str) -> Text {
+  @session.send_keys(keys)
+  @session.render((edit provider) => with ui.View = edit provider { view.show(edit @app) }).text()
+}
+
+// Returns the last screen's words.
+fn Pupil.follow_hints(edit self) -> Text {
+  loop {
+    screen = flowing(@press("h"))
+    advice = screen.cut_text("Press ").1 else return screen
+    _ = @press(advice[..1])
+  }
+}
+
+// The screen's words, however they're wrapped or scrolled.
+fn flowing(screen: Str) -> Text { screen.replace("┃", "").words().list().join(" ") }
+
+// The rows of the left lane and of the right, without the pointer and the pictures.
+fn labels(screen: Str) -> List<List<Text>> {
+  [1, 3].map(column => screen.lines().filter_map(line => {
+    cell = (try line.split_text("│").get(column)).trim_prefix("▸")
+    end = try cell.bytes.find_last_where(byte => byte is 'a'..='z')
+    "{cell[..end + 1].trim()}"
+  }))
+}
+
+test "the sample ends in the six forms in turn, and then n does nothing" {
+  var pupil = Pupil(sample)
+  for at, (count, roots) in [
+    ("2 moves", "eight"),
+    ("1 move", "six"),
+    ("2 moves", "two"),
+    ("2 moves", "twelve"),
+    ("3 moves", "three, or else seven"),
+    ("1 move", "twenty-four"),
+  ] {
+    if at > 0 { _ = pupil.press("n") }
+    screen = pupil.follow_hints()
+    expect screen.contains("Form {at + 1}: ") and screen.contains("The root is {roots}.")
+    expect screen.contains("({count}, the fewest possible)")
+  }
+
+  last = pupil.press("")
+  expect last.lines()[0].trim() == "Restore and Balance   Puzzle 6 of 6   6 of 6 forms reached"
+  expect pupil.press("n") == last
+  hinted = pupil.press("uh")
+  expect pupil.press("n") == hinted
+}
+
+test "the fifth problem's pair is shown, can't be balanced, and comes back with an undo" {
+  var pupil = Pupil(sample, 5)
+  start = pupil.press("")
+  expect labels(start) == [["┌ 100 dirhams", "├ 2 squares", "└ less 20 roots"], ["58 dirhams"]]
+  expect flowing(start).contains(
+    "One hundred dirhams and two squares together less twenty roots equal fifty-eight dirhams. {dividing_ten} ◇"
+  )
+  for keys in ["b", "{right}b"] {
+    expect pupil.press(keys).contains("One of the two amounts has a shortfall under it.")
+  }
+
+  expect labels(pupil.press("\x1b[D{down}{down}r"))
+    == [["100 dirhams", "2 squares"], ["58 dirhams", "20 roots"]]
+  expect labels(pupil.press("u")) == labels(start)
+}
+
+test "a pair stays one while other moves are made" {
+  var pupil = Pupil("(100 dirhams and 2 squares) less 20 roots = 64 dirhams less 2 roots")
+  expect flowing(pupil.press("{right}{down}r")).contains(
+    "One hundred dirhams and two squares together less twenty roots, and two roots equal sixty-four dirhams."
+  )
+  expect labels(pupil.press("\x1b[D{down}s"))[0]
+    == ["┌ 50 dirhams", "├ 1 square", "└ less 10 roots", "1 root"]
+  end = pupil.follow_hints()
+  expect end.contains("Form 5: ") and end.contains("The root is three, or else six.")
+  expect end.contains("5 moves, the fewest possible")
+}
+
+const first_example = "Page 8: his first example: 1 Square  and 20/2 root=39 DIRHAMS"
+
+test "a problem that's in a form opens finished, with its story just above the start" {
+  var pupil = Pupil(first_example)
+  screen = pupil.press(each("", "u", "hrbs", "np"))
+  expect labels(screen) == [["1 square", "10 roots"], ["39 dirhams"]]
+  expect ["Form 4: ", "The root is three.", "1 of 6 forms reached"].all(
+    text => screen.contains(text)
+  )
+  expect flowing(screen)
+    .contains("(0 moves, the fewest possible) Page 8: his first example At the start, a square")
+}
+
+test "its form is marked when it's opened, and stays so" {
+  var pupil = Pupil("2 roots = 6 dirhams\n{first_example}\n3 roots = 6 dirhams", each(1, 3))
+  expect pupil.press("").contains("0 of 6 forms reached")
+  (there, back) = if pupil.app.number == 1 { ("n", "p") } else { ("p", "n") }
+  expect pupil.press(there).contains("1 of 6 forms reached")
+  screen = pupil.press(back)
+  expect screen.count("◆") == 1 and screen.contains("◆ 4 ")
+}
+
+test "roots may be small fractions, or in the millions" {
+  (line, roots) = each(
+    (
+      "(25/144 square and 16 dirhams) less 3 1/3 roots = 1 root and 12 dirhams",
+      "twenty-four twenty-fifths, or else twenty-four",
+    ),
+    ("1000 squares less 1000 roots = 999 999/1000 squares and 1000 roots", "two million"),
+  )
+  var pupil = Pupil(line)
+  end = pupil.follow_hints()
+  expect end.contains("The root is {roots}.") and end.contains("(3 moves, the fewest possible)")
+}
+
+test "with no story the opening line is the plain one, even in the first three" {
+  var pupil = Pupil(sample, each(1, 2, 3, 4, 6))
+  expect pupil.press("").contains(plain_opening)
+  expect pupil.follow_hints().contains("the fewest possible) At the start")
+}
+
+test "a problem is found as it was left, under its own story" {
+  var pupil = Pupil(sample, 5)
+  before = pupil.press("{down}s{up}b")
+  expect not pupil.press(each("n", "p")).contains(dividing_ten)
+  screen = pupil.press(if pupil.app.number == 6 { "p" } else { "n" })
+  expect screen.lines()[..12] == before.lines()[..12] and screen.contains(dividing_ten)
+}
