@@ -1,11 +1,13 @@
 // These tests run the real main on a fake terminal. Time is simulated, so waiting takes no time.
 import sockets { FakeSignals }
-import system { FakeEnv, FakeLog, FakeStdin, FakeStdout }
-import unix { FakeTerminal }
+import system { FakeDisk, FakeEnv, FakeLog, FakeStdin, FakeStdout }
+import unix { FakeStderr, FakeTerminal }
 import extra/tui
 
 with Env = FakeEnv.new(),
+  Fs, Disk, FileInfo, FileControl = FakeDisk.new(),
   Log = FakeLog.new(),
+  Stderr = FakeStderr {},
   Signals = FakeSignals.new(),
   Stdin = FakeStdin { input: [], stays_open: true },
   Stdout, Console = FakeStdout.new(),
@@ -68,4 +70,53 @@ test "the terminal is put back after SIGTERM" {
 test "it says so if there's no terminal" {
   Terminal.attached = false
   expect main() == 1 and Log.lines.any(line => line.contains("can't use the terminal"))
+}
+
+const sample: Str = embed "../lessons/al-khwarizmi.txt"
+
+fn set_lesson(contents: [u8], more: Str = "") {
+  Fs.files["lesson.txt"] = copy contents
+  Env.arguments = "--lesson lesson.txt {more}".words().map(word => "{word}")
+}
+
+test "a lesson is played from the chosen problem, with no seed" {
+  run_as_written()
+  number = each(1, 5, 6)
+  set_lesson(sample, if number == 1 { "" } else { "--puzzle {number}" })
+  Stdin.after(1s, "q")
+  expect main() == 0 and Log.lines.is_empty() and Stderr.bytes.is_empty()
+  text = last_screen()
+  expect text.contains("Puzzle {number} of 6 ") and not text.contains("seed")
+  expect text.contains("▸┌ 100 dirhams") == (number == 5)
+}
+
+test "a lesson with bad lines isn't played, and standard error has just a line for each" {
+  run_as_written()
+  set_lesson("1 square = 2 dirhams\n2 roots = 6 dirhams\n3 dirhams = 4 dirhams\n", "--puzzle 2")
+  expect main() == 1 and Stdout.out.is_empty() and Log.lines.is_empty()
+  expect Stderr.bytes.utf8() == "line 1: its root isn't a fraction\nline 3: has no positive root\n"
+}
+
+fn is_refused_with(message: Str) -> Bool {
+  main() == 1 and Stdout.out.is_empty() and Log.lines is [only] and only.contains(message)
+}
+
+test "a lesson can't have a seed, or a puzzle past its last" {
+  run_as_written()
+  (more, message) =
+    each(("--puzzle 7", "there's no puzzle 7"), ("--seed 1", "--seed can't be used"))
+  set_lesson(sample, more)
+  expect is_refused_with(message)
+}
+
+test "a lesson that's missing, isn't UTF-8 or has no problems gets a plain message" {
+  run_as_written()
+  Env.arguments = ["--lesson", "lesson.txt"]
+  expect is_refused_with("can't read the lesson")
+  Log.lines.clear()
+  set_lesson(concat(["Caf", [u8(0xe9)], ": 2 roots = 6 dirhams"]))
+  expect is_refused_with("can't read the lesson")
+  Log.lines.clear()
+  set_lesson("# Just a comment\n")
+  expect is_refused_with("the lesson has no problems")
 }
