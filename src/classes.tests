@@ -148,3 +148,23 @@ test "a problem is found as it was left, under its own story" {
   screen = pupil.press(if pupil.app.number == 6 { "p" } else { "n" })
   expect screen.lines()[..12] == before.lines()[..12] and screen.contains(dividing_ten)
 }
+
+// Six terms in each lane, with a sentence that's longer than the screen has room for.
+const crowded = "997 991/997 squares less 2 993/997 roots less 777/997 dirham and 773 771/997 roots less 1 773/997 dirhams and 777 777/997 dirhams = 997 991/997 squares less 2 993/997 roots less 777/997 dirham and 772 771/997 roots less 1 773/997 dirhams and 779 777/997 dirhams"
+
+test "every term and the longest story are shown, and the sentence gives way" {
+  letter = each("ā", "根", "한", "ａ", "🌱")
+  (length, space) = (each(1, 9, 20, 26, 39, 79, 150), each(" ", "\u{2028}"))
+  var story = ""
+  for at in 1..=150 {
+    story.add(if at % (length + 1) == 0 { space } else { letter })
+  }
+
+  var pupil = Pupil("{story}: {crowded}")
+  screen = pupil.press("")
+  expect labels(screen).map(lane => lane.size) == [6, 6]
+  expect screen.lines()[2..10].all(line => not line.contains("…"))
+  expect screen.count(letter) == story.count(letter)
+  expect screen.contains("Nine hundred ninety-seven") and screen.contains("…")
+  expect screen.contains("◇ 6 ") and screen.contains("q quit")
+}

@@ -47,7 +47,9 @@ pub fn read_line(line: Str) -> Worded {
 
 fn read_story(text: Str) -> Text? {
   if text.chars.any(c => unicode.category(c) is :control) { fail Unreadable.plain_story }
-  story = unicode.trim(text)
+
+  // The screen would start a row at each of these separators, and has few rows to spare.
+  story = unicode.trim(text).replace("\u{2028}", " ").replace("\u{2029}", " ")
   if story.is_empty() { none } else { story }
 }
 
