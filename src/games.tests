@@ -1,7 +1,10 @@
 // Plays whole games by the keys, and checks what's on the screen with a student's own arithmetic.
+import random
 import extra/term_ui as ui
 import ./app { App }
+import ./drafts { Draft }
 import ./equation { Kind, Side }
+import ./lesson { Lesson }
 import ./reading {
   Ratio, Row, count_in, ratio, read_equation, read_kind, read_number, read_quantity, rows_of,
 }
@@ -90,10 +93,11 @@ fn read_lanes(screen: Str) -> (List<Row>, Row?) {
 // Such as "└ less 7 2/3 dirhams ⣷·".
 fn read_row(side: Side, cell: Str) -> Row {
   var amount = ratio(0)
+  is_shortfall = cell.contains("less ")
+  is_paired = cell.contains("┌") or (cell.contains("├") and not is_shortfall)
   for word in (cell.cut_text("less ").1 else cell).words() {
-    if read_kind(word) is some(kind) {
-      return Row { side, is_shortfall: cell.contains("less "), amount, kind }
-    }
+    if word is "┌" | "├" { continue }
+    if read_kind(word) is some(kind) { return Row { side, is_shortfall, amount, kind, is_paired } }
 
     (top, bottom) = word.cut('/')
     amount = amount.plus(ratio(read_digits(top), read_digits(bottom else "1")))
@@ -218,16 +222,21 @@ fn check_halving(text: Str, form: Int, last: [Row], roots: [Ratio]) {
   expect endings.map(ending => read_number(between(text, ending.0, "."))) == roots
 }
 
-// Presses these keys, follows the hints to the end, and checks the last page.
 fn check_game(seed: Int, number: Int, keys: [Key]) {
-  var student = Student { app: App(seed, number), session: ui.Session.new(screen_size) }
+  game = App(seed, number)
+  check_play(game, keys, roots_by_trial(rows_of(game.work.start)))
+}
+
+// Presses these keys, follows the hints to the end, and checks the last page.
+fn check_play(game: App, keys: [Key], true_roots: [Ratio]) {
+  var student = Student { app: game, session: ui.Session.new(screen_size) }
   student.look()
   for key in keys { student.press(key) }
   student.follow_hints()
 
   (text, last) = (flowing(student.screen), read_lanes(student.screen).0)
   roots = between(text, "The root is ", ".").split_text(", or else ").map(root => read_number(root))
-  expect roots == roots_by_trial(student.notes[0].before)
+  expect roots == true_roots
   check_account(text, student.notes, last)
   check_recipe(text, read_form(text, last), last, roots)
 }
@@ -243,6 +252,22 @@ test "so does one with early scalings and a step taken back" {
 
 test "so does one with any keys" (seed: Int, number: u8, keys: Keys) {
   check_game(seed, Int(number) + 1, keys)
+}
+
+// The first problem that's drawn from this seed, is accepted and isn't finished already.
+fn draw_problem(seed: Int, has_pair: Bool) -> (Draft, App) {
+  var rng = random.new(seed)
+  loop {
+    draft = Draft(edit rng)
+    if draft.rows().any(row => row.is_paired) != has_pair { continue }
+    game = App.starting(:taught(Frozen.of(Lesson(draft.line()) catch _ { continue })), 1)
+    if game.work.finish() is none { return (draft, game) }
+  }
+}
+
+test "so does a teacher's problem, with any keys" (seed: Int, has_pair: Bool, keys: Keys) {
+  (draft, game) = draw_problem(seed, has_pair)
+  check_play(game, keys, draft.roots())
 }
 
 // The heading, and the lanes with their borders. On a narrow screen they may be one above the
@@ -346,8 +371,8 @@ fn check_pictures(pages: [List<Drawn>]) {
   }
 }
 
-fn check_pictures_of_game(seed: Int, number: Int, columns: Int, keys: [Key]) {
-  var game = App(seed, number), session = ui.Session.new((columns, 24)), pages = List<List<Drawn>>()
+fn check_pictures_of_game(take start: App, columns: Int, keys: [Key]) {
+  var game = start, session = ui.Session.new((columns, 24)), pages = List<List<Drawn>>()
   for key in [Key.left] + keys {
     session.send_keys(typed(key))
     frame = session.render((edit provider) => with ui.View = edit provider { view.show(edit game) })
@@ -363,9 +388,13 @@ test "at every width, each kind is drawn whole, at the smallest scale that has f
   hinted = [Key.hint, :restore, :hint, :balance, :hint, :scale]
   (seed, number) = each((4821, 7), (4821, 13), (3, 20), (4290, 22))
   keys = sweep[..] + hinted + hinted + hinted + [Key.undo]
-  check_pictures_of_game(seed, number, each(32..=104), keys)
+  check_pictures_of_game(App(seed, number), each(32..=104), keys)
 }
 
 test "so it is after any keys" (seed: Int, number: u8, width: u8, keys: Keys) {
-  check_pictures_of_game(seed, number % 30 + 1, 32 + width % 96, [Key.hint, :restore] + keys)
+  check_pictures_of_game(App(seed, number % 30 + 1), 32 + width % 96, [Key.hint, :restore] + keys)
+}
+
+test "so it is beside a pair" (seed: Int, width: u8, keys: Keys) {
+  check_pictures_of_game(draw_problem(seed, true).1, 32 + width % 96, keys)
 }

@@ -1,4 +1,7 @@
+import random
+import ./drafts { Draft }
 import ./notation { write }
+import ./reading { rows_of }
 
 const sample: Str = embed "../lessons/al-khwarizmi.txt"
 
@@ -82,4 +85,22 @@ test "any run of the notation's words is played or gets one message" (choices: L
   pieces = "1 0 2/3 1000 7 / root squares dirhams and less ( ) = : é".words().list()
   line = choices.map(choice => pieces[choice % pieces.size]).join(" ")
   expect messages("1 root = 2 dirhams\n{each("", "3 roots = 1 square and ")}{line}").size <= 1
+}
+
+test "a problem is refused just as a plain model says, or else has the terms that were written" {
+  var rng = random.new(820), seen = Set<Text>()
+  for _ in 0..3000 {
+    draft = Draft(edit rng)
+    (line, verdict) = (draft.line(), draft.verdict())
+    if verdict is some(reason) {
+      expect (line, messages(line).map(message => message.split_text(": ")[1]))
+        == (line, [reason[..]])
+    } else {
+      expect rows_of(Lesson(line).problems[0].start) == draft.rows()
+    }
+
+    _ = seen.add((verdict else "played").cut(' ').0)
+  }
+
+  expect seen == Set.of(["too", "repeats", "every", "has", "its", "at", "played"])
 }

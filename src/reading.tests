@@ -1,6 +1,6 @@
 // Helpers for tests: reads the game's words and digits back, as a student would. It shares no
 // arithmetic and no word list with the game.
-import ./equation { Equation, Kind, Side }
+import ./equation { Equation, Kind, Side, Term }
 
 // A fraction in lowest terms, which may be negative.
 pub data Ratio { top: Int, bottom: Int }
@@ -22,17 +22,20 @@ pub fn Ratio.over(self, other: Ratio) -> Ratio { ratio(@top * other.bottom, @bot
 
 pub fn Ratio.is_over(self, other: Ratio) -> Bool { @minus(other).top > 0 }
 
-// A term as it was read. A shortfall belongs to the last amount before it.
-pub data Row { side: Side, is_shortfall: Bool, amount: Ratio, kind: Kind }
+// A term as it was read. A shortfall belongs to the last amount or pair before it.
+pub data Row { side: Side, is_shortfall: Bool, amount: Ratio, kind: Kind, is_paired: Bool = false }
 
 // What should be read from an equation, however it's shown.
 pub fn rows_of(sides: Equation) -> List<Row> {
   var rows = List<Row>()
   for side in Side.all {
     for pile in sides.lane(side).piles {
-      for at, term in [pile.term] + pile.shortfalls {
-        amount = ratio(term.parts, sides.parts_per_whole)
-        rows.push(Row { side, is_shortfall: at > 0, amount, kind: term.kind })
+      var amounts: List<Term> = [pile.term]
+      if pile.partner is some(partner) { amounts.push(partner) }
+      for at, term in amounts + pile.shortfalls {
+        (amount, is_shortfall) = (ratio(term.parts, sides.parts_per_whole), at >= amounts.size)
+        is_paired = amounts.size == 2 and not is_shortfall
+        rows.push(Row { side, is_shortfall, amount, kind: term.kind, is_paired })
       }
     }
   }
@@ -110,6 +113,7 @@ pub fn read_equation(text: Str) -> List<Row> {
     match word {
       "equal" | "equals" => side = :right
       "less" => is_shortfall = true
+      "together" => for at in rows.size - 2..rows.size { rows[at].is_paired = true }
       "and" if phrase.is_empty() => {}
       else => phrase.push(word)
     }
