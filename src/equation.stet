@@ -77,7 +77,15 @@ fn Pile.spots(self) -> List<Spot> {
 
   var spots: List<Spot> = [:amount]
   if @partner is not none { spots.push(:partner) }
-  for at in 0..@shortfalls.size { spots.push(:shortfall(at)) }
+  for at in 0..@shortfalls.size {
+    invariant every spot: Spot {
+      spots.has(spot)
+        == if spot is :shortfall(index) { index < at } else { @term_at(spot) is not none }
+    }
+
+    spots.push(:shortfall(at))
+  }
+
   spots
 }
 

@@ -208,7 +208,7 @@ fn with_a_shortfall(
     for host, pile in sides.lane(side).piles {
       for source, far in sides.lane(side.other()).piles {
         kind = far.term.kind
-        if kind == pile.term.kind or is_short_of(sides.lane(side), kind) { continue }
+        if pile.has_amount(kind) or is_short_of(sides.lane(side), kind) { continue }
         if not is_tangled and sides.lane(side).find(kind) is not none { continue }
         carried = amounts_to_carry(far, sides.parts_per_whole)
           .map(parts => carry(sides, side, host, source, parts))
@@ -240,8 +240,8 @@ fn carry(sides: Equation, side: Side, host: Size, source: Size, parts: Positive)
   require host < sides.lane(side).piles.size and source < sides.lane(side.other()).piles.size
   claim every worth: Worth { result.tilt(worth) == sides.tilt(worth) }
   claim if sides.is_tidy()
-      and sides.lane(side).piles[host].term.kind
-        != sides.lane(side.other()).piles[source].term.kind {
+      and not sides.lane(side).piles[host]
+        .has_amount(sides.lane(side.other()).piles[source].term.kind) {
     result.is_tidy()
   }
 

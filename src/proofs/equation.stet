@@ -20,7 +20,7 @@ pub proof fn tilt_by_kinds(sides: Equation) {
 }
 
 spec fn net_parts(piles: [Pile], kind: Kind) -> Int {
-  piles.sum(pile => pile.term.parts_of(kind))
+  piles.sum(pile => pile.amount(kind))
     - piles.sum(pile => pile.shortfalls.sum(shortfall => shortfall.parts_of(kind)))
 }
 

@@ -67,7 +67,9 @@ proof fn finished_is_stuck(sides: Equation) {
   no_shortfall_is_left(sides)
   never_negative(sides)
   prove every move: Move { not is_allowed(sides, move) } by {
-    if sides.has_place(move.place) { like_terms_are_whole(sides, move.place) }
+    if sides.has_place(move.place) and move.place.spot is not :shortfall(_) {
+      like_terms_are_whole(sides, move.place)
+    }
   }
 }
 
@@ -112,10 +114,12 @@ proof fn has_both_signs(sides: Equation) {
 proof fn like_terms_are_whole(sides: Equation, place: Place) {
   require sides.is_tidy() and sides.has_place(place)
 
-  spec near = sides.lane(place.side).piles[place.pile].term
+  require place.spot is not :shortfall(_)
+
+  spec near = sides.term_at(place)
   claim sides.lane(place.side).amount(near.kind) == near.parts
   claim sides.lane(place.side.other()).amount(near.kind)
-    == (like_term(sides, place.side, near.kind)?.term.parts else 0)
+    == (like_term(sides, place.side, near.kind)?.amount(near.kind) else 0)
 
   pile_of_a_kind(sides.left.piles, near.kind)
   pile_of_a_kind(sides.right.piles, near.kind)
@@ -128,22 +132,44 @@ proof fn never_negative(sides: Equation) {
 }
 
 proof fn piles_of_each_kind(near: Lane) {
-  require near.is_tidy()
-  claim is_whole_amount(near.piles, :square)
-    and is_whole_amount(near.piles, :root)
-    and is_whole_amount(near.piles, :number)
+  require near.is_tidy() and every pile in near.piles { pile.shortfalls.is_empty() }
+  claim is_lone_amount(near, :square)
+    and is_lone_amount(near, :root)
+    and is_lone_amount(near, :number)
 
   pile_of_a_kind(near.piles, :square)
+  pile_of_a_kind(near.piles, :root)
+  pile_of_a_kind(near.piles, :number)
+  no_pairs(near.piles)
+}
+
+// As `is_whole_amount`, for a lane with no pairs, where a pile has just its own term.
+spec fn is_lone_amount(near: Lane, kind: Kind) -> Bool {
+  (count, amount) = (near.piles.count(pile => pile.term.kind == kind), near.amount(kind))
+  amount >= 0
+    and count == Int(amount > 0)
+    and (count > 0) == (any pile in near.piles { pile.term.kind == kind })
+    and every pile in near.piles { pile.term.kind != kind or pile.term.parts == amount }
+}
+
+proof fn no_pairs(piles: [Pile]) {
+  require every pile in piles { pile.shortfalls.is_empty() }
+  claim every kind: Kind {
+    piles.count(pile => pile.has_amount(kind)) == piles.count(pile => pile.term.kind == kind)
+  }
+
+  if piles.size > 0 { no_pairs(piles[..piles.size - 1]) }
 }
 
 // There's an amount of the kind just when there's a pile of it, and a lone pile is all of it.
 spec fn is_whole_amount(piles: [Pile], kind: Kind) -> Bool {
-  count = piles.count(pile => pile.term.kind == kind)
-  amount = piles.sum(pile => pile.term.parts_of(kind))
+  count = piles.count(pile => pile.has_amount(kind))
+  amount = piles.sum(pile => pile.amount(kind))
   amount >= 0
     and (amount > 0) == (count > 0)
-    and (count > 0) == (any pile in piles { pile.term.kind == kind })
-    and (count > 1 or every pile in piles { pile.term.kind != kind or pile.term.parts == amount })
+    and (count > 0) == (any pile in piles { pile.has_amount(kind) })
+    and (count > 1
+      or every pile in piles { not pile.has_amount(kind) or pile.amount(kind) == amount })
 }
 
 proof fn pile_of_a_kind(piles: [Pile], kind: Kind) {
