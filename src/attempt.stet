@@ -1,6 +1,4 @@
 // A player's work on one puzzle: the steps so far, undo, and the finish.
-part proofs/attempt
-
 import ./equation { Equation, Worth }
 import ./forms { Standard }
 import ./fraction { Fraction }
@@ -80,12 +78,12 @@ pub fn Attempt.finish(self) -> Finish? {
   claim if result is some(end) { @start.has_roots(end.solution.roots) }
 
   standard = try forms.recognize(@current())
-  proof has_a_root(@current(), standard)
+  proof solution.has_a_root(@current(), standard)
   found = solution.solve(standard) else {
     prove false  // No player gets here.
-    panic("a puzzle is built from roots that are fractions")
+    panic("every puzzle's roots are fractions")
   }
 
-  proof same_roots(@start, standard, found.roots)
+  proof solution.same_roots(@start, standard, found.roots)
   Finish { standard, solution: found }
 }

@@ -55,7 +55,11 @@ pub fn Worth.of_kind(self, kind: Kind) -> Positive {
   }
 }
 
-pub fn Pile.has_amount(self, kind: Kind) -> Bool { @term.kind == kind or @partner?.kind == kind }
+pub fn Pile.has_amount(self, kind: Kind) -> Bool {
+  claim result == (@amount(kind) > 0)
+
+  @term.kind == kind or @partner?.kind == kind
+}
 
 pub fn Pile.amount_of(self, kind: Kind) -> Term {
   require @has_amount(kind)

@@ -85,6 +85,15 @@ fn parts_of(piles: [Pile], kind: Kind) -> Natural {
 // The form that an equation comes to, given how much more of each kind one lane has than the other.
 // It's none unless each lane has more of something.
 pub fn reduce(squares: Int, roots: Int, numbers: Int) -> Standard? {
+  claim (result is none)
+    == (min(squares, min(roots, numbers)) >= 0 or max(squares, max(roots, numbers)) <= 0)
+  claim if result is some(standard) {
+    every worth: Worth {
+      standard.is_level(worth.square, worth.root, worth.number)
+        == (squares * worth.square + roots * worth.root + numbers * worth.number == 0)
+    }
+  }
+
   leading = if squares != 0 { squares } else { roots }
   way = leading.sign()
   form = try form_with_signs(way * squares.sign(), way * roots.sign(), way * numbers.sign())

@@ -102,7 +102,7 @@ fn attempt(form: Form, level: Level, edit rng: Rng) -> Puzzle? {
   shuffle(edit start.right, edit rng)
   if rng.below(2) == 0 { swap(edit start.left, edit start.right) }
   prove start.has_solutions_of(goal)
-  proof sound_at_its_roots(start, roots, worths)
+  proof equation.sound_at_its_roots(start, roots, worths)
   Puzzle { start, goal, roots }
 }
 

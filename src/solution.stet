@@ -1,6 +1,7 @@
 // Solves a standard form by al-Khwarizmi's recipe for it, keeping the working to show the player.
 part proofs/solution
 
+import ./equation { Equation, Worth }
 import ./forms { Form, Standard }
 import ./fraction { Fraction, Natural, Positive, zero_product }
 
@@ -140,7 +141,7 @@ pub spec fn is_root(standard: Standard, top: Int, bottom: Int) -> Bool {
   standard.is_level(top * top, top * bottom, bottom * bottom)
 }
 
-spec fn is_one_or_two_rising(roots: [Fraction]) -> Bool {
+pub spec fn is_one_or_two_rising(roots: [Fraction]) -> Bool {
   roots.size == 1 or (roots.size == 2 and roots[0].is_less_than(roots[1]))
 }
 

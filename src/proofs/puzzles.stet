@@ -104,23 +104,3 @@ proof fn multiplied(before: [Pile], after: [Pile], factor: Int) {
     multiplied(before[..before.size - 1], after[..after.size - 1], factor)
   }
 }
-
-proof fn sound_at_its_roots(sides: Equation, roots: [Fraction], worths: [Worth]) {
-  require sides.is_tidy()
-    and sides.has_roots(roots)
-    and 1 <= roots.size <= 2
-    and worths.size == roots.size
-  require every at, worth in worths { worth.is_at(roots[at]) and sides.is_positive(worth) }
-  claim sides.is_sound()
-
-  // Two roots can't be one, two and three.
-  prove not sides.is_solved_at(Worth { square: 1, root: 1, number: 1 })
-    or not sides.is_solved_at(Worth { square: 4, root: 2, number: 1 })
-    or not sides.is_solved_at(Worth { square: 9, root: 3, number: 1 })
-  prove every worth: Worth {
-    if sides.is_solved_at(worth) { sides.is_positive(worth) }
-  } by {
-    at = if worth.is_at(roots[0]) { 0 } else { 1 }
-    equation.measure_is_ignored(sides, roots[at], worths[at], worth)
-  }
-}

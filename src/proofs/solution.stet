@@ -132,3 +132,47 @@ proof fn is_no_square(number: Int, side: Int, top: Int, bottom: Int) {
     is_no_square(number, side, number * bottom - side * size, size - side * bottom)
   }
 }
+
+// From a standard form's roots to those of an equation that it stands for.
+
+pub spec fn stands_for(standard: Standard, sides: Equation) -> Bool {
+  every worth: Worth {
+    standard.is_level(worth.square, worth.root, worth.number) == (sides.tilt(worth) == 0)
+  }
+}
+
+pub proof fn has_a_root(sides: Equation, standard: Standard) {
+  require stands_for(standard, sides) and any worth: Worth { sides.is_solved_at(worth) }
+  claim not has_no_root(standard)
+
+  prove every worth: Worth {
+    if sides.is_solved_at(worth) { not has_no_root(standard) }
+  } by {
+    level_at_a_root(standard, worth)
+  }
+}
+
+pub proof fn same_roots(sides: Equation, standard: Standard, roots: [Fraction]) {
+  require stands_for(standard, sides) and are_the_roots(standard, roots)
+  claim sides.has_roots(roots)
+
+  prove every worth: Worth {
+    sides.is_solved_at(worth) == any root in roots { worth.is_at(root) }
+  } by {
+    if worth.is_consistent() { level_at_a_root(standard, worth) }
+  }
+}
+
+proof fn level_at_a_root(standard: Standard, worth: Worth) {
+  require worth.is_consistent()
+  claim standard.is_level(worth.square, worth.root, worth.number)
+    == is_root(standard, worth.root, worth.number)
+
+  scaled_level(standard, worth.square, worth.root, worth.number, worth.number)
+}
+
+proof fn scaled_level(standard: Standard, square: Int, root: Int, unit: Int, factor: Int) {
+  require factor > 0
+  claim standard.is_level(square, root, unit)
+    == standard.is_level(square * factor, root * factor, unit * factor)
+}
