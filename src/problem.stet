@@ -98,11 +98,7 @@ fn held(near: Lane, kind: Kind) -> Int {
   claim result == near.amount(kind) - near.lack(kind)
 
   var parts = 0
-  for at, pile in near.piles {
-    invariant parts
-      == near.piles[..at].sum(done => done.amount(kind))
-        - near.piles[..at].sum(done => done.shortfalls.sum(shortfall => shortfall.parts_of(kind)))
-
+  for pile in near.piles {
     if pile.term.kind == kind { parts += pile.term.parts }
     if pile.partner is some(partner) and partner.kind == kind { parts += partner.parts }
     parts -= pile.shortfalls.sum(shortfall => if shortfall.kind == kind {

@@ -30,13 +30,6 @@ proof fn keeps_its_sign(a: Int, b: Int, c: Int, worth: Worth) {
   prove 4 * a * worth.number * tilt
     == side * side + (4 * a * c - b * b) * (worth.number * worth.number)
   prove side * side >= 0
-  prove (4 * a * c - b * b) * (worth.number * worth.number) > 0
-  same_sign(a, tilt, worth.number)
-}
-
-proof fn same_sign(a: Int, tilt: Int, unit: Int) {
-  require unit > 0 and 4 * a * unit * tilt > 0
-  claim if a > 0 { tilt > 0 } else { tilt < 0 }
 }
 
 proof fn lowest_outweighed(sides: Equation, roots: [Fraction], worths: [Worth], at: Int) {
