@@ -168,3 +168,11 @@ test "every term and the longest story are shown, and the sentence gives way" {
   expect screen.contains("Nine hundred ninety-seven") and screen.contains("…")
   expect screen.contains("◇ 6 ") and screen.contains("q quit")
 }
+
+test "the longest label that a scaling can make is whole" {
+  var pupil = Pupil("500 squares less 999 999/1000 dirhams = 500 roots and 1/1000 dirham")
+  if each(false, true) { pupil.session.resize((72, 24)) }
+  expect labels(pupil.press("s"))
+    == [["1 square", "└ less 1 499999/500000 dirhams"], ["1 root", "1/500000 dirham"]]
+  expect pupil.follow_hints().contains("The root is two.")
+}
