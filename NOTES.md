@@ -55,4 +55,9 @@ None.
   opening line is the story, or else "Bring the equation to one of the six forms.", and the account
   has the story just above "At the start".
 - At 80 by 24, a teacher's problem shows every term and its opening line. Its sentence is cut short
-  if it has no room.
+  if it has no room. Under 72 columns, the longest of its terms may end in an ellipsis.
+- A lesson that isn't UTF-8 is a file that can't be read, and gets one message. Bad lines are
+  reported before a `--puzzle` that's past the last.
+- A story loses the spaces at its ends, and one that's then empty is no story. Its characters are
+  counted as Unicode code points. A line or paragraph separator in it is shown as a space.
+- A mixed number's fraction may be improper, and its whole part or its top may be 0.

@@ -15,6 +15,7 @@ the solution and your own steps in words.
     stet build
     tmp/main                           # a new set of puzzles
     tmp/main --seed 4821 --puzzle 7    # the same puzzles for a whole class, from the seventh
+    tmp/main --lesson lessons/al-khwarizmi.txt    # a teacher's problems
 
 It's best on a UTF-8 terminal of 80 by 24 or more. It saves nothing.
 
@@ -34,19 +35,63 @@ factors come in at puzzle 13, and fractional roots at 19.
 A large amount is drawn to a smaller scale. In a picture that ends with "×5", each mark stands for
 five. A screen that's too narrow for a kind's pictures leaves them out.
 
+## Writing a lesson
+
+`--lesson FILE` plays your own problems, in your order. It can be used with `--puzzle`, but not with
+`--seed`. [lessons/al-khwarizmi.txt](lessons/al-khwarizmi.txt) is a sample.
+
+    # Al-Khwarizmi's problems
+    1 square = 40 roots less 4 squares
+    100 dirhams = 2 7/9 squares
+    I divided ten into two parts: (100 dirhams and 2 squares) less 20 roots = 58 dirhams
+
+Each line of the UTF-8 file is a problem, unless it's blank or its first character is #. A problem is
+two sides joined by "=".
+
+- A **term** is a positive number (`3`, `7/12`, `25/9` or `2 7/9`) and then square, root or dirham,
+  with or without an s. Capitals and extra spaces don't matter.
+- A **side** is amounts joined by "and". Each "less" and its term is a shortfall under the last amount
+  before it, as in `20 dirhams less 1 root less 1 square and 3 roots`.
+- A **pair** of amounts in round brackets shares the shortfall that must follow it. Use one where
+  neither amount alone outweighs the shortfall. Neither can be balanced until that's restored, and
+  then they're ordinary amounts.
+- What comes before the line's last colon is its **story**, which is shown under the lanes and in the
+  account. It can't have a tab or any other control character.
+
+The whole lesson is checked first. If any line is bad, nothing is played, the exit status is 1, and
+standard error has "line N: " and the first of these reasons that applies, for each bad line.
+
+| Reason | When |
+|-|-|
+| can't be read | It doesn't follow the notation |
+| too large | A term's number is over 1,000, the least common denominator of all its terms is over 1,000, a side has more than three shortfalls, or the story is over 150 characters. Numbers count in lowest terms |
+| repeats a kind | Among a side's amounts, or among an amount or a pair and its shortfalls |
+| every number solves it | The sides come to the same |
+| has no positive root | Not even an irrational one |
+| its root isn't a fraction | As in `1 square = 2 dirhams` |
+| at the root R, a shortfall isn't smaller than what it diminishes | R is the lowest such root. An amount's shortfalls count together |
+
+A file that can't be read or has no problems, a `--puzzle` past its last, or a `--seed` also gets a
+message and status 1.
+
 ## What's proved
 
 The proofs are about the game's own values. They stop before anything is written in digits or words.
 
-- **Puzzles.** A puzzle has the same solutions as the standard form that it was built from, and at
-  least one is a positive fraction.
+- **Puzzles.** A seed's puzzle has the same solutions as the standard form that it was built from,
+  and at least one is a positive fraction.
+- **Lessons.** Once a line has been read as an equation within the limits, it's accepted, unchanged,
+  just when it repeats no kind, some positive fraction solves it but not every one, and its
+  shortfalls are small enough at each root. Otherwise the reason that's found is true of it, and a
+  root that's named is the lowest where a shortfall is too large. All that follows holds for a
+  teacher's problems too. Reading the lines and checking their sizes are only tested.
 - **Moves.** Each move does what its name says with the chosen term, and is refused only when one of
   the rules forbids it. No move or undo changes the equation's positive solutions.
 - **Amounts.** The fraction that's worked out for each term is exact. At each of the puzzle's roots,
-  every amount is larger than its shortfalls, at the start and after any moves. The builder gets
-  that by checking each shortfall that it draws. (A shortfall can't stand alone, because the types
-  have no place for one.) A lane never has two amounts of one kind, nor a shortfall under its own
-  kind.
+  every amount or pair is larger than its shortfalls, at the start and after any moves. The builder
+  gets that by checking each shortfall that it draws, and a lesson by checking each problem. (A
+  shortfall can't stand alone, because the types have no place for one.) A lane never has two amounts
+  of one kind, nor a shortfall under its own kind.
 - **Forms.** An equation counts as finished exactly when it's in one of the six forms, in any order
   of its terms and sides, and it's given the right form.
 - **Finishing.** After any moves, there's a move left to make unless the puzzle is finished. The
@@ -58,7 +103,8 @@ The proofs are about the game's own values. They stop before anything is written
 - **Steps.** The record has the moves that you made and didn't undo, in your order, each with the
   amount that it moved and the equation that it left. A refusal, a hint or pointing adds nothing to
   it.
-- **Seeds.** Going to the next or the previous puzzle keeps the seed, and opens that seed's puzzle.
+- **Seeds.** Going to the next or the previous puzzle keeps the seed or the lesson, and opens its
+  puzzle of that number. That marks the puzzle's form if it's finished, and changes no other mark.
 - **Coming back.** A puzzle that you've visited has the steps and the cursor that you left it with,
   and no hint or refusal. Any other opens at its start. No move, undo, hint or pointing in one puzzle
   changes another.
@@ -73,20 +119,23 @@ The proofs are about the game's own values. They stop before anything is written
 - That the screen says what the game holds. The tests play whole games by the keys, and read back
   the lanes, the sentence, the roots, the account and the recipe. They check those with arithmetic
   of their own.
+- That a line is read as exactly the terms that were written, that the limits on its size are
+  applied, and the words and line numbers of the messages. Besides examples, 3,000 random problems
+  are compared with a plain model that finds roots by trial.
 - That the builder's search for a puzzle ends, that a puzzle needs as many moves as its level
   should, and that each round has all six forms.
 - That a puzzle ends in the very form that it was built from. The tests try every order of moves on
   96 puzzles, and random moves on others.
 - That a seed's puzzles stay the same from one release to the next, on eight of them.
 - That fractions are in lowest terms.
-- That every term is shown on any screen that has the rows for it, and that the equation's sentence
-  is whole at 80 by 24.
+- That every term is shown on any screen that has the rows and columns for it, and that at 80 by 24 a seed's
+  puzzle has its whole sentence, and a teacher's problem its whole story.
 - That the pictures on the screen are whole, and that each kind's are at the smallest scale that has
   fitted since the puzzle's start. The tests read them back at every width from 32 to 104 columns,
   and at some others.
 - That an account is shown from its top when you come back to it.
-- Which key does what, the words for a refusal, where the cursor goes, the marks on the forms, the
-  rest of the layout and the options.
+- Which key does what, the words for a refusal, where the cursor goes, the marks that moves put on
+  the forms, that n stops at a lesson's last problem, the rest of the layout and the options.
 
 Overflow is checked as the game runs, so no number wraps around. The proofs cover numbers that fit
 in 64 bits.
@@ -98,9 +147,12 @@ in 64 bits.
 | fraction, equation, moves | Amounts, lanes and the three moves |
 | forms, solution | Recognizing and solving the six forms |
 | puzzles | Building a puzzle backward |
+| wording, problem, lesson | Reading a teacher's line, checking its equation, and a whole file of them |
+| course | A seed's puzzles or a lesson's, by number |
 | numerals, words | Everything in words |
 | pictures | An amount in marks, and the choice of a scale |
 | attempt, app | A player's steps, and the state of the interface |
 | view, lanes, account, guide, main | The screen and its keys |
 | proofs/ | The lemmas behind the claims |
 | games.tests, reading.tests | Whole games, and a reader of the game's words |
+| classes.tests, drafts.tests | Lessons played by the keys, and random problems with a model of their checks |
