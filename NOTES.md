@@ -1,7 +1,10 @@
 # Notes
 
 ## Open questions
-None.
+- Should b ever leave an amount that's no larger than its shortfalls? "Let me balance before I restore"
+  lets b balance under any shortfall, but rule 3 forbids a negative amount. In `10 dirhams less 1 root
+  and 3 roots = 9 dirhams and 1 square and 1/2 root`, whose root is 2, it would leave "a dirham less a
+  root". The ticket doesn't name rule 3, so the rule is kept, and just such balancings are still refused.
 
 ## Rules that must always hold
 1. No move of mine, and no undo, gains or loses a positive solution.
@@ -19,15 +22,21 @@ None.
    one of its kind.
 10. A teacher's problem opens with exactly the terms that were written, in their order. It's refused
     only for one of the README's reasons, and only if that's true of it.
+11. Balancing takes exactly the same amount from each side, and changes no other term's number.
+12. The count of fewest moves is right, and the hints finish by a shortest way from wherever I've got to.
 
 ## Other rules
 - A restored shortfall joins the other lane's amount of its kind, if there is one, so a lane never has
   two amounts of one kind.
 - Shortfalls nest one level deep, and are of another kind than the amount or the pair above them.
   They can't be balanced or chosen for scaling, only restored.
-- An amount with a shortfall under it can't be balanced until that's restored, and nor can either of
-  a pair. They're then two ordinary amounts, in the same order. Until then, either may be scaled, or
-  be joined by a restored shortfall of its kind.
+- An amount with shortfalls under it can be balanced, and they stay under what's left, in their order.
+  That's refused just when, at one of the puzzle's roots, what's left of either amount or its pair
+  wouldn't be larger than its shortfalls together. So a lone amount with a shortfall is never used up.
+- Either amount of a pair may be balanced, scaled, or joined by a restored shortfall of its kind. If
+  one is used up, the other keeps the shortfall as an ordinary amount. If the shortfall is restored,
+  they're two ordinary amounts, in the same order.
+- Hints restore first, then balance, then scale, even where I could balance sooner.
 - "Roots equal numbers" has no square, and is finished at a single root.
 - Scaling is allowed before the other moves, though it may then have to be done again.
 - Zero doesn't count as a root, so "a square equals five roots" has just one. The fifth form may have two,
