@@ -125,25 +125,36 @@ pub fn Lane.add(edit self, term: Term) {
   }
 }
 
-// Takes parts from a pile, which goes if none are left. That mustn't strand a shortfall.
-pub fn Lane.take_away(edit self, at: Size, parts: Positive) {
-  require at < @piles.size and parts <= @piles[at].term.parts
-  require parts < @piles[at].term.parts or @piles[at].shortfalls.is_empty()
-  claim every worth: Worth {
-    @value(worth) == (old self).value(worth) - parts * worth.of_kind((old @piles)[at].term.kind)
-  }
-
+// Takes a term from a pile's amount of its kind. If that's used up it goes, and leaves any
+// shortfalls to the other of its pair. That mustn't strand a shortfall.
+pub fn Lane.take_away(edit self, at: Size, term: Term) {
+  require at < @piles.size and @piles[at].has_amount(term.kind)
+  require term.parts <= @piles[at].amount_of(term.kind).parts
+  require term != @piles[at].term
+    or @piles[at].partner is not none
+    or @piles[at].shortfalls.is_empty()
+  claim every worth: Worth { @value(worth) == (old self).value(worth) - term.value(worth) }
   claim every worth: Worth {
     if (old self).is_positive(worth) and (old @piles)[at].shortfalls.is_empty() {
       @is_positive(worth)
     }
   }
 
-  claim @differs_by(old self, (old @piles)[at].term.kind, amount: -parts, lack: 0)
+  claim @differs_by(old self, term.kind, amount: -term.parts, lack: 0)
   claim @shortfall_count() == (old self).shortfall_count()
   claim if (old self).is_tidy() { @is_tidy() }
 
-  if parts < @piles[at].term.parts { @piles[at].term.parts -= parts } else { _ = @piles.remove(at) }
+  edit pile = @piles[at]
+  rest = pile.amount_of(term.kind).parts - term.parts
+  if pile.term.kind != term.kind {
+    pile.partner = if rest > 0 { Term { ..term, parts: rest } } else { none }
+  } else if rest > 0 {
+    pile.term.parts = rest
+  } else if pile.partner.take() is some(partner) {
+    pile.term = partner
+  } else {
+    _ = @piles.remove(at)
+  }
 }
 
 // Removes one of a pile's shortfalls and returns it, which adds that much to the lane. A pair that

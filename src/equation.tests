@@ -13,10 +13,22 @@ test "a term joins the pile of its kind, or starts a new one" {
 
 test "a pile goes when all of it is taken" {
   var sides = parse("2xx + 5 = 7x")
-  sides.left.take_away(1, 4)
+  sides.left.take_away(1, Term { kind: :number, parts: 4 })
   expect write(sides) == "2xx + 1 = 7x"
-  sides.left.take_away(1, 1)
+  sides.left.take_away(1, Term { kind: :number, parts: 1 })
   expect write(sides) == "2xx = 7x"
+}
+
+test "either of a pair can be taken from, and if it's used up the other keeps the shortfall" {
+  (kind, parts, rest) = each(
+    (Kind.number, 46, "54 & 2xx - 20x"),
+    (Kind.square, 1, "100 & xx - 20x"),
+    (Kind.number, 100, "2xx - 20x"),
+    (Kind.square, 2, "100 - 20x"),
+  )
+  var sides = parse("100 & 2xx - 20x + 3x = 58")
+  sides.left.take_away(0, Term { kind, parts })
+  expect write(sides) == "{rest} + 3x = 58"
 }
 
 test "places run down each lane, with shortfalls under their amounts" {

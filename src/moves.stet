@@ -79,8 +79,8 @@ fn balance(before: Equation, place: Place) -> Step {
 
   common = Term { kind, parts: min(near.term.parts, far.term.parts) }
   var after = before
-  after.lane(place.side).take_away(place.pile, common.parts)
-  after.lane(place.side.other()).take_away(far_at, common.parts)
+  after.lane(place.side).take_away(place.pile, common)
+  after.lane(place.side.other()).take_away(far_at, common)
   Step { deed: :balanced(before.quantity(common)), after }
 }
 

@@ -246,9 +246,9 @@ fn carry(sides: Equation, side: Side, host: Size, source: Size, parts: Positive)
   }
 
   var after = sides
-  kind = sides.lane(side.other()).piles[source].term.kind
-  after.lane(side.other()).take_away(source, parts)
-  after.lane(side).piles[host].shortfalls.push(Term { kind, parts })
+  term = Term { kind: sides.lane(side.other()).piles[source].term.kind, parts }
+  after.lane(side.other()).take_away(source, term)
+  after.lane(side).piles[host].shortfalls.push(term)
   after
 }
 
