@@ -10,10 +10,10 @@ pub type Attempt { pub readonly start: Equation, pub readonly steps: List<Step> 
   claim every step in @steps {
     every worth: Worth { step.after.tilt(worth) == @start.tilt(worth) }
   }
-  // If no amount was outweighed by its shortfalls at the start, none ever is.
+  // At the puzzle's roots, no amount is ever outweighed by its shortfalls.
   claim every step in @steps {
     every worth: Worth {
-      if @start.is_positive(worth) { step.after.is_positive(worth) }
+      if @start.is_solved_at(worth) { step.after.is_positive(worth) }
     }
   }
   // The start is sound, as `new` requires, and so is every equation after it.

@@ -72,7 +72,7 @@ test "the sample ends in the six forms in turn, and then n does nothing" {
   expect pupil.press("n") == hinted
 }
 
-test "the fifth problem's pair is shown, can't be balanced, and comes back with an undo" {
+test "the fifth problem's pair is shown, can't spare 58 dirhams, and comes back with an undo" {
   var pupil = Pupil(sample, 5)
   start = pupil.press("")
   expect labels(start) == [["┌ 100 dirhams", "├ 2 squares", "└ less 20 roots"], ["58 dirhams"]]
@@ -80,7 +80,7 @@ test "the fifth problem's pair is shown, can't be balanced, and comes back with 
     "One hundred dirhams and two squares together less twenty roots equal fifty-eight dirhams. {dividing_ten} ◇"
   )
   for keys in ["b", "{right}b"] {
-    expect pupil.press(keys).contains("One of the two amounts has a shortfall under it.")
+    expect pupil.press(keys).contains("That would leave an amount no larger than its shortfall.")
   }
 
   expect labels(pupil.press("\x1b[D{down}{down}r"))

@@ -231,13 +231,21 @@ pub fn Equation.quantity(self, term: Term) -> Quantity {
 pub fn Equation.has_no_negatives(self, worth: Worth) -> Bool {
   claim result == @is_positive(worth)
 
-  @left.piles.all(pile => pile.outweighs_shortfalls(worth))
-    and @right.piles.all(pile => pile.outweighs_shortfalls(worth))
+  @left.piles.all(pile => pile.weight(worth) > 0)
+    and @right.piles.all(pile => pile.weight(worth) > 0)
 }
 
-fn Pile.outweighs_shortfalls(self, worth: Worth) -> Bool {
-  @term.weight(worth) + (@partner?.weight(worth) else 0)
-    > @shortfalls.sum(shortfall => shortfall.weight(worth))
+// Whether the pile would still be larger than its shortfalls, if this term were taken from it.
+pub fn Pile.outweighs(self, term: Term, worth: Worth) -> Bool {
+  claim result == (@value(worth) > term.value(worth))
+
+  @weight(worth) > term.weight(worth)
+}
+
+fn Pile.weight(self, worth: Worth) -> i128 {
+  @term.weight(worth)
+    + (@partner?.weight(worth) else 0)
+    - @shortfalls.sum(shortfall => shortfall.weight(worth))
 }
 
 // A lesson's root can be in the millions, and then one term can nearly fill an Int.

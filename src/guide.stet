@@ -24,7 +24,7 @@ const sections = [
   ),
   (
     "b  Balance (al-muqabala)",
-    "Point at an amount whose kind is on both sides, and take the smaller from both. Neither may have a shortfall under it.",
+    "Point at an amount whose kind is on both sides, and take the smaller from both. You needn't restore first: any shortfalls stay under what's left, so long as that's still larger than they are. If one of a pair is used up, the other keeps the shortfall.",
   ),
   (
     "s  Scale",

@@ -3,6 +3,7 @@ part proofs/moves
 
 import ./equation { Equation, Kind, Lane, Pile, Place, Quantity, Side, Term, Worth }
 import ./forms { Form }
+import ./problem
 
 pub type Action = restore | balance | scale
 pub data Move { action: Action, place: Place }
@@ -16,7 +17,7 @@ pub type Refusal =
   | not_a_shortfall
   | is_a_shortfall
   | no_like_term
-  | is_diminished  // one of the two like terms has a shortfall
+  | leaves_too_little  // what's left of a like term wouldn't be larger than its shortfalls
   | not_the_leading_kind
   | already_single
 
@@ -30,10 +31,13 @@ pub fn make(before: Equation, move: Move) -> Step {
     every worth: Worth { result.after.tilt(worth) == before.tilt(worth) }
   }
 
-  // No move leaves an amount that its shortfalls outweigh.
+  // No move leaves an amount that its shortfalls outweigh at a root. Only a balancing can do so
+  // anywhere else.
   claim if succeeds {
     every worth: Worth {
-      if before.is_positive(worth) { result.after.is_positive(worth) }
+      if before.is_positive(worth) and (before.is_solved_at(worth) or move.action is not :balance) {
+        result.after.is_positive(worth)
+      }
     }
   }
 
@@ -73,15 +77,24 @@ fn balance(before: Equation, place: Place) -> Step {
   (near, kind) = (before.lane(place.side).piles[place.pile], before.term_at(place).kind)
   far_at = before.lane(place.side.other()).find(kind) else fail Refusal.no_like_term
   far = before.lane(place.side.other()).piles[far_at]
+  common = Term { kind, parts: min(before.term_at(place).parts, far.amount_of(kind).parts) }
+  if not can_spare(before, near, common) or not can_spare(before, far, common) {
+    fail Refusal.leaves_too_little
+  }
 
-  // What's left of a diminished amount could be less than its shortfall.
-  if not near.shortfalls.is_empty() or not far.shortfalls.is_empty() { fail Refusal.is_diminished }
-
-  common = Term { kind, parts: min(near.term.parts, far.term.parts) }
   var after = before
   after.lane(place.side).take_away(place.pile, common)
   after.lane(place.side.other()).take_away(far_at, common)
   Step { deed: :balanced(before.quantity(common)), after }
+}
+
+// Whether the pile's shortfalls, if it has any, would be smaller at each root than what's left.
+fn can_spare(sides: Equation, pile: Pile, term: Term) -> Bool {
+  claim result == not would_fall_short(sides, pile, term.kind, term.parts)
+
+  if pile.shortfalls.is_empty() { return true }
+  roots = problem.find_roots(sides) catch _ { panic("every puzzle's roots are fractions") }
+  roots.all(root => pile.outweighs(term, Worth.at(root)))
 }
 
 // Divides every term by the chosen one's amount, which makes that a single square or root.
@@ -244,12 +257,22 @@ pub spec fn refusal(sides: Equation, move: Move) -> Refusal? {
   term = near.term_at(place.spot) else return none
   if action is :balance {
     far = like_term(sides, place.side, term.kind) else return :no_like_term
-    return if near.shortfalls.size + far.shortfalls.size > 0 { :is_diminished } else { none }
+    smaller = min(term.parts, far.amount_of(term.kind).parts)
+    is_too_much = would_fall_short(sides, near, term.kind, smaller)
+      or would_fall_short(sides, far, term.kind, smaller)
+    return if is_too_much { :leaves_too_little } else { none }
   }
 
   has_squares = square_parts(sides) > 0
   if term.kind != (if has_squares { :square } else { :root }) { return :not_the_leading_kind }
   if term.parts == sides.parts_per_whole { :already_single } else { none }
+}
+
+// At some root, the pile's shortfalls would come to as much as what's left of it, or more.
+spec fn would_fall_short(sides: Equation, pile: Pile, kind: Kind, taken: Int) -> Bool {
+  pile.shortfalls.size > 0 and any worth: Worth {
+    sides.is_solved_at(worth) and pile.value(worth) <= taken * worth.of_kind(kind)
+  }
 }
 
 spec fn like_term(sides: Equation, side: Side, kind: Kind) -> Pile? {
@@ -305,7 +328,8 @@ spec fn is_balancing(before: Equation, place: Place, step: Step) -> Bool {
   if not before.has_place(place) { return false }
   (near, after) = (before.term_at(place), step.after)
   far = like_term(before, place.side, near.kind) else return false
-  smaller = if near.parts < far.term.parts { near } else { far.term }
+  like = far.amount_of(near.kind)
+  smaller = if near.parts < like.parts { near } else { like }
   step.deed is :balanced(told)
     and told.is_term(smaller, before)
     and after.parts_per_whole == before.parts_per_whole

@@ -24,8 +24,36 @@ test "balancing takes the smaller term from both sides, whichever is chosen" {
 
 test "equal terms both go" { expect after("xx + 3x = 3x + 9", :balance, 1) == "xx = 9" }
 
-test "balancing needs two like terms with no shortfalls" {
-  expect after("100 - 20x + 2xx = 58", :balance, each(0, 3)) fails :is_diminished
+test "shortfalls stay under what's left of a balanced amount, in their order" {
+  expect after("xx + 17 = 287 - 2xx - 27x", :balance, each(1, 2)) == "xx = 270 - 2xx - 27x"
+  expect after("40 - x + 2x - 4 = 6 + 6x", :balance, each(0, 4)) == "34 - x + 2x - 4 = 6x"
+}
+
+test "what's left has to be larger than its shortfalls, whichever amount is chosen" {
+  // The root is 2 in the first three, and leaves two dirhams, none and two too few.
+  expect after("11 - x + 3x = 7 + 2xx", :balance, each(0, 3)) == "4 - x + 3x = 2xx"
+  expect after("10 - x + 4x = 8 + 2xx", :balance, each(0, 3)) fails :leaves_too_little
+  expect after("10 - 2x + 7x = 8 + 3xx", :balance, each(0, 3)) fails :leaves_too_little
+  expect after("100 - 20x + 2xx = 58", :balance, each(0, 3)) fails :leaves_too_little
+}
+
+test "its shortfalls count together" {
+  expect after("10 - x - xx + 2x = 4 + xx", :balance, each(0, 4)) fails :leaves_too_little
+}
+
+test "that holds at both roots" {
+  // They're 1 and 2 in each. Only the higher is at fault in the first, and the lower in the second.
+  expect after("4 - x + xx = 2 + 2x", :balance, each(0, 3)) fails :leaves_too_little
+  expect after("2xx - x + 2 = xx + 2x", :balance, each(0, 3)) fails :leaves_too_little
+}
+
+test "a lone amount with a shortfall is never used up" {
+  expect after("10 - x + 3x = 14", :balance, each(0, 3)) fails :leaves_too_little
+  expect after("10 - x + 2xx = 10 + 3x", :balance, each(0, 3)) fails :leaves_too_little
+  expect after("10 - x = 14 - xx - x", :balance, each(0, 2)) fails :leaves_too_little
+}
+
+test "balancing needs two like amounts" {
   expect after("100 - 20x + 2xx = 58", :balance, 1) fails :is_a_shortfall
   expect after("100 - 20x + 2xx = 58", :balance, 2) fails :no_like_term
   expect after("10 - x = 4x", :balance, 2) fails :no_like_term
@@ -78,8 +106,24 @@ test "a restored shortfall joins either amount of a pair" {
   expect after("100 & 2xx - 20x = 64 - 2x", :restore, 4) == "100 & 2xx - 20x + 2x = 64"
 }
 
-test "neither of a pair can be balanced, from either lane" {
-  expect after("100 & 2xx - 20x = 58 + xx", :balance, each(0, 1, 3, 4)) fails :is_diminished
+test "either of a pair can be balanced, from either lane, and it stays a pair" {
+  expect after("100 & 2xx - 20x = 46 + 4x", :balance, each(0, 3)) == "54 & 2xx - 20x = 4x"
+  expect after("2xx & 100 - 20x = 46 + 4x", :balance, each(1, 3)) == "2xx & 54 - 20x = 4x"
+}
+
+test "if one of a pair is used up, the other keeps the shortfall" {
+  expect after("30 & xx - 2x = xx + 4x", :balance, each(1, 3)) == "30 - 2x = 4x"
+  expect after("xx & 45 - 2x = 3xx - 3x", :balance, each(0, 3)) == "45 - 2x = 2xx - 3x"
+  expect after("xx & 45 - 2x = 8x & 2xx - 30", :balance, each(0, 4)) == "45 - 2x = 8x & xx - 30"
+}
+
+test "what's left of a pair has to be larger than its shortfall" {
+  expect after("100 & 2xx - 20x = 58", :balance, each(0, 3)) fails :leaves_too_little
+  expect after("10 & xx - 2x = xx", :balance, each(1, 3)) fails :leaves_too_little
+  expect after("xx & 6 - 3x + 4x = xx + 9", :balance, each(0, 4)) fails :leaves_too_little
+}
+
+test "a pair's amount needs a like term to be balanced, and can't be restored" {
   expect after("100 & 2xx - 20x = 58", :balance, 1) fails :no_like_term
   expect after("100 & 2xx - 20x = 58", :restore, each(0, 1)) fails :not_a_shortfall
 }

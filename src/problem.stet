@@ -55,7 +55,7 @@ fn count_terms(pile: Pile, kind: Kind) -> Int {
 }
 
 // The positive roots in rising order. It fails with a Flaw if there's no such list of fractions.
-fn find_roots(sides: Equation) -> List<Fraction> {
+pub fn find_roots(sides: Equation) -> List<Fraction> {
   claim if succeeds {
     sides.has_roots(result) and solution.is_one_or_two_rising(result)
   }

@@ -23,7 +23,7 @@ table refusal_text(refusal: Refusal) -> Str {
   :not_a_shortfall      => "Only a shortfall can be restored. Look for one that says \"less\"."
   :is_a_shortfall       => "A shortfall is something missing, not an amount. Restore it first."
   :no_like_term         => "The other side has no amount of this kind to balance it against."
-  :is_diminished        => "One of the two amounts has a shortfall under it. Restore that first."
+  :leaves_too_little    => "That would leave an amount no larger than its shortfall. Restore that first."
   :not_the_leading_kind => "Scale the squares. Only when there are none do you scale the roots."
   :already_single       => "That's a single one already."
 }

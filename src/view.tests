@@ -162,7 +162,8 @@ test "the cursor stops at the ends of a lane" {
 }
 
 test "a refused move says why, and changes nothing" {
-  expect screen_after(dividing_ten, "b").contains("has a shortfall under it. Restore that first.")
+  expect screen_after(dividing_ten, "b")
+    .contains("That would leave an amount no larger than its shortfall. Restore that first.")
   expect equation_after(dividing_ten, "rbs") == dividing_ten
 }
 
@@ -311,6 +312,13 @@ test "help opens and closes, and no move is made behind it" {
   var player = Player("2xx = 18")
   expect player.press("?sn").contains("Restore (al-jabr)")
   expect player.press(each("?", "\x1b")).contains("▸2 squares")
+}
+
+test "the help says when an amount with a shortfall can be balanced" {
+  var player = Player("2xx = 18", (80, 50))
+  expect flowing(player.press("?")).contains(
+    "You needn't restore first: any shortfalls stay under what's left, so long as that's still larger"
+  )
 }
 
 test "the help says what a picture's scale means" {
