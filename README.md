@@ -155,4 +155,4 @@ in 64 bits.
 | view, lanes, account, guide, main | The screen and its keys |
 | proofs/ | The lemmas behind the claims |
 | games.tests, reading.tests | Whole games, and a reader of the game's words |
-| classes.tests, drafts.tests | Lessons played by the keys, and random problems with a model of their checks |
+| classes.tests, drafts.tests | A class's games by the keys, and random problems with a model of their checks |

@@ -1,4 +1,4 @@
-// Plays a teacher's lessons by the keys, at 80 by 24.
+// Plays a class's lessons and seeds by the keys, at 80 by 24.
 import extra/term_ui as ui
 import ./app { App }
 import ./lesson { Lesson }
@@ -20,6 +20,10 @@ fn Pupil.new(text: Str, number: Int = 1) -> Pupil {
     app: App.starting(:taught(Frozen.of(Lesson(text))), number),
     session: ui.Session.new((80, 24)),
   }
+}
+
+fn Pupil.seeded(seed: Int, number: Int) -> Pupil {
+  Pupil { app: App(seed, number), session: ui.Session.new((80, 24)) }
 }
 
 // Returns the screen after these keys.
@@ -98,6 +102,82 @@ test "a pair stays one while other moves are made" {
   end = pupil.follow_hints()
   expect end.contains("Form 5: ") and end.contains("The root is three, or else six.")
   expect end.contains("5 moves, the fewest possible")
+}
+
+test "balancing before restoring is one move, and is told like any other" {
+  var pupil = Pupil.seeded(1, 8)
+  told = "You balanced the sides, taking seventeen dirhams from each."
+  screen = pupil.press("b")
+  expect labels(screen) == [["1 square"], ["270 dirhams", "├ less 2 squares", "└ less 27 roots"]]
+  expect screen.contains(told)
+  end = pupil.follow_hints()
+  expect end.contains("Form 4: ") and end.contains("The root is six.")
+  expect end.contains("(4 moves, the fewest possible)")
+  expect end.contains(
+    "1. {told} Then a square equals two hundred seventy dirhams less two squares and less twenty-seven roots."
+  )
+}
+
+test "it can be taken back, and a shortfall itself still can't be balanced" {
+  var pupil = Pupil.seeded(2, 16)
+  expect labels(pupil.press("{right}b"))
+    == [["11 1/4 dirhams", "└ less 2 1/2 roots"], ["3/4 square", "└ less 1 root"]]
+  undone = labels(pupil.press("u"))
+  expect undone.map(lane => lane[0]) == ["3 squares", "3 3/4 squares"]
+  screen = pupil.press("{down}b")
+  expect labels(screen) == undone and screen.contains("A shortfall is something missing")
+}
+
+test "a pair stays one when it's balanced, with both roots" {
+  var pupil = Pupil("(100 dirhams and 2 squares) less 20 roots = 46 dirhams and 4 roots")
+  expect labels(pupil.press("b"))
+    == [["┌ 54 dirhams", "├ 2 squares", "└ less 20 roots"], ["4 roots"]]
+  end = pupil.follow_hints()
+  expect end.contains("Form 5: ") and end.contains("The root is three, or else nine.")
+  expect end.contains("(3 moves, the fewest possible)")
+}
+
+test "if a pair's second is used up its first is an ordinary amount, until that's undone" {
+  var pupil = Pupil("(30 dirhams and 1 square) less 2 roots = 1 square and 4 roots")
+  screen = pupil.press("{down}b")
+  expect labels(screen) == [["30 dirhams", "└ less 2 roots"], ["4 roots"]]
+  expect screen.contains("Thirty dirhams less two roots equal four roots.")
+  expect labels(pupil.press("u"))
+    == [["┌ 30 dirhams", "├ 1 square", "└ less 2 roots"], ["1 square", "4 roots"]]
+}
+
+test "if a pair's first is used up, its second keeps the shortfall" {
+  var pupil = Pupil("(1 square and 45 dirhams) less 2 roots = 3 squares less 3 roots")
+  expect labels(pupil.press("{right}b"))
+    == [["45 dirhams", "└ less 2 roots"], ["2 squares", "└ less 3 roots"]]
+  end = pupil.follow_hints()
+  expect end.contains("Form 6: ") and end.contains("The root is five.")
+  expect end.contains("(5 moves, the fewest possible)")
+}
+
+test "an early balancing may have to be done again" {
+  var pupil = Pupil("40 dirhams less 1 root and 2 roots less 4 dirhams = 6 dirhams and 6 roots")
+  expect flowing(pupil.press("b"))
+    .contains("Thirty-four dirhams less a root, and two roots less four dirhams equal six roots.")
+  end = pupil.follow_hints()
+  expect end.contains("Form 3: ") and end.contains("The root is six.")
+  expect end.contains("(6 moves, but 5 would do)")
+}
+
+test "a balancing that would leave too little doesn't count, and is allowed after restoring" {
+  var pupil = Pupil("10 dirhams less 1 root and 3 roots = 9 dirhams and 1 square and 1/2 root")
+  start = pupil.press("")
+  screen = pupil.press("b")
+  expect labels(screen) == labels(start) and screen.contains("no larger than its shortfall.")
+  expect labels(pupil.press("{down}r{up}b"))
+    == [["1 dirham", "3 roots"], ["1 square", "1 1/2 roots"]]
+  expect pupil.follow_hints().contains("(3 moves, the fewest possible)")
+}
+
+test "a balancing is weighed exactly at a root in the millions" {
+  var pupil = Pupil("1000 squares less 1000 roots = 999 999/1000 squares and 1000 roots")
+  expect labels(pupil.press("b")) == [["1/1000 square", "└ less 1000 roots"], ["1000 roots"]]
+  expect pupil.follow_hints().contains("The root is two million.")
 }
 
 const first_example = "Page 8: his first example: 1 Square  and 20/2 root=39 DIRHAMS"
