@@ -135,11 +135,14 @@ pub fn Lane.take_away(edit self, at: Size, term: Term) {
     or @piles[at].shortfalls.is_empty()
   claim every worth: Worth { @value(worth) == (old self).value(worth) - term.value(worth) }
   claim every worth: Worth {
-    if (old self).is_positive(worth) and (old @piles)[at].shortfalls.is_empty() {
+    if (old self).is_positive(worth)
+        and ((old @piles)[at].shortfalls.is_empty()
+          or (old @piles)[at].value(worth) > term.value(worth)) {
       @is_positive(worth)
     }
   }
 
+  claim @has_lost(old self, at, term)
   claim @differs_by(old self, term.kind, amount: -term.parts, lack: 0)
   claim @shortfall_count() == (old self).shortfall_count()
   claim if (old self).is_tidy() { @is_tidy() }
@@ -338,6 +341,19 @@ pub spec fn Lane.differs_by(self, before: Lane, changed: Kind, amount: Int, lack
     @amount(kind) == before.amount(kind) + (if kind == changed { amount } else { 0 })
       and @lack(kind) == before.lack(kind) + (if kind == changed { lack } else { 0 })
   }
+}
+
+// That pile's amounts have lost just this term, and every other term is as it was, in its order.
+pub spec fn Lane.has_lost(self, before: Lane, at: Size, term: Term) -> Bool {
+  pile = before.piles.get(at) else return false
+  if pile.term == term and pile.shortfalls.is_empty() { return @piles == before.piles.without(at) }
+  rest = @piles.get(at) else return false
+  @piles.size == before.piles.size
+    and (every index, other in before.piles { index == at or @piles[index] == other })
+    and rest.shortfalls == pile.shortfalls
+    and (rest.partner is none
+      or (rest.term.kind, rest.partner?.kind) == (pile.term.kind, pile.partner?.kind))
+    and every kind: Kind { rest.amount(kind) == pile.amount(kind) - term.parts_of(kind) }
 }
 
 // No two amounts are of one kind, and no shortfall is of a kind above it.

@@ -3,6 +3,7 @@ part proofs/moves
 
 import ./equation { Equation, Kind, Lane, Pile, Place, Quantity, Side, Term, Worth }
 import ./forms { Form }
+import ./fraction { Fraction }
 import ./problem
 
 pub type Action = restore | balance | scale
@@ -72,6 +73,13 @@ fn restore(before: Equation, place: Place) -> Step {
 fn balance(before: Equation, place: Place) -> Step {
   require before.has_place(place)
   claim if succeeds { is_balancing(before, place, result) }
+  claim if succeeds {
+    every worth: Worth {
+      if before.is_solved_at(worth) and before.is_positive(worth) {
+        result.after.is_positive(worth)
+      }
+    }
+  }
 
   if place.spot is :shortfall(_) { fail Refusal.is_a_shortfall }
   (near, kind) = (before.lane(place.side).piles[place.pile], before.term_at(place).kind)
@@ -93,8 +101,14 @@ fn can_spare(sides: Equation, pile: Pile, term: Term) -> Bool {
   claim result == not would_fall_short(sides, pile, term.kind, term.parts)
 
   if pile.shortfalls.is_empty() { return true }
-  roots = problem.find_roots(sides) catch _ { panic("every puzzle's roots are fractions") }
-  roots.all(root => pile.outweighs(term, Worth.at(root)))
+  roots = problem.find_roots(sides) catch _ {
+    prove not sides.is_sound()  // No player gets here.
+    panic("every puzzle's roots are fractions")
+  }
+
+  worths = roots.map(root => Worth.at(root))
+  proof weighed_at_its_roots(sides, pile, term, roots, worths)
+  worths.all(worth => pile.outweighs(term, worth))
 }
 
 // Divides every term by the chosen one's amount, which makes that a single square or root.
@@ -323,7 +337,7 @@ spec fn keeps_partner(after: Lane, at: Size, partner: Term?) -> Bool {
   }
 }
 
-// Each lane loses the smaller of the two like terms, and the deed names it.
+// Each lane loses the smaller of the two like terms and nothing else, and the deed names it.
 spec fn is_balancing(before: Equation, place: Place, step: Step) -> Bool {
   if not before.has_place(place) { return false }
   (near, after) = (before.term_at(place), step.after)
@@ -335,6 +349,9 @@ spec fn is_balancing(before: Equation, place: Place, step: Step) -> Bool {
     and after.parts_per_whole == before.parts_per_whole
     and after.left.differs_by(before.left, smaller.kind, amount: -smaller.parts, lack: 0)
     and after.right.differs_by(before.right, smaller.kind, amount: -smaller.parts, lack: 0)
+    and after.lane(place.side).has_lost(before.lane(place.side), place.pile, smaller)
+    and before.lane(place.side.other()).find(near.kind) is some(far_at)
+    and after.lane(place.side.other()).has_lost(before.lane(place.side.other()), far_at, smaller)
     and after.shortfall_count() == before.shortfall_count()
 }
 

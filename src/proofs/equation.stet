@@ -61,9 +61,28 @@ pub proof fn measure_is_ignored(sides: Equation, root: Fraction, known: Worth, o
   }
 }
 
+// So too a pile outweighs the same terms at both.
+pub proof fn outweighs_in_any_measure(
+  pile: Pile,
+  term: Term,
+  root: Fraction,
+  known: Worth,
+  other: Worth,
+) {
+  require known.is_at(root) and other.is_at(root)
+  claim (pile.value(known) > term.value(known)) == (pile.value(other) > term.value(other))
+
+  prove known.square * other.number * (known.number * other.number)
+    == other.square * known.number * (known.number * other.number)
+
+  pile_in_proportion(pile, known, other)
+  prove term.value(known) * other.number == term.value(other) * known.number
+}
+
 proof fn pile_in_proportion(pile: Pile, known: Worth, other: Worth) {
   require known.root * other.number == other.root * known.number
   require known.square * other.number == other.square * known.number
+  claim pile.value(known) * other.number == pile.value(other) * known.number
   claim (pile.value(known) > 0) == (pile.value(other) > 0)
 
   terms_by_kinds(pile.shortfalls, known)

@@ -177,3 +177,27 @@ proof fn pile_of_a_kind(piles: [Pile], kind: Kind) {
 
   if piles.size > 0 { pile_of_a_kind(piles[..piles.size - 1], kind) }
 }
+
+// One worth at each root settles it for all of them.
+proof fn weighed_at_its_roots(
+  sides: Equation,
+  pile: Pile,
+  term: Term,
+  roots: [Fraction],
+  worths: [Worth],
+) {
+  require sides.has_roots(roots) and 1 <= roots.size <= 2 and worths.size == roots.size
+  require pile.shortfalls.size > 0 and every at, worth in worths { worth.is_at(roots[at]) }
+  claim would_fall_short(sides, pile, term.kind, term.parts)
+    == any worth in worths { pile.value(worth) <= term.value(worth) }
+
+  prove every worth in worths { sides.is_solved_at(worth) }
+  prove every worth: Worth {
+    if sides.is_solved_at(worth) and pile.value(worth) <= term.value(worth) {
+      any known in worths { pile.value(known) <= term.value(known) }
+    }
+  } by {
+    at = if worth.is_at(roots[0]) { 0 } else { 1 }
+    equation.outweighs_in_any_measure(pile, term, roots[at], worths[at], worth)
+  }
+}
