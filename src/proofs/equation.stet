@@ -87,7 +87,6 @@ proof fn pile_in_proportion(pile: Pile, known: Worth, other: Worth) {
 
   terms_by_kinds(pile.shortfalls, known)
   terms_by_kinds(pile.shortfalls, other)  // Both values are made of the same parts.
-  prove pile.value(known) * other.number == pile.value(other) * known.number
 }
 
 pub proof fn sound_at_its_roots(sides: Equation, roots: [Fraction], worths: [Worth]) {

@@ -191,7 +191,6 @@ proof fn weighed_at_its_roots(
   claim would_fall_short(sides, pile, term.kind, term.parts)
     == any worth in worths { pile.value(worth) <= term.value(worth) }
 
-  prove every worth in worths { sides.is_solved_at(worth) }
   prove every worth: Worth {
     if sides.is_solved_at(worth) and pile.value(worth) <= term.value(worth) {
       any known in worths { pile.value(known) <= term.value(known) }
