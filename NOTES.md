@@ -5,6 +5,8 @@
   lets b balance under any shortfall, but rule 3 forbids a negative amount. In `10 dirhams less 1 root
   and 3 roots = 9 dirhams and 1 square and 1/2 root`, whose root is 2, it would leave "a dirham less a
   root". The ticket doesn't name rule 3, so the rule is kept, and just such balancings are still refused.
+  They're common: of those that the old rule refused at the start of a seed's puzzle (4 to 24, in seeds
+  0 to 9,999), about a quarter are now allowed. To allow the rest, rule 3 would have to change.
 
 ## Rules that must always hold
 1. No move of mine, and no undo, gains or loses a positive solution.
@@ -36,9 +38,9 @@
 - Either amount of a pair may be balanced, scaled, or joined by a restored shortfall of its kind. If
   one is used up, the other keeps the shortfall as an ordinary amount. If the shortfall is restored,
   they're two ordinary amounts, in the same order.
-- Hints restore first, then balance, then scale, even where I could balance sooner.
 - "Roots equal numbers" has no square, and is finished at a single root.
-- Scaling is allowed before the other moves, though it may then have to be done again.
+- Scaling is allowed before the other moves, and balancing before restoring, though either may then
+  have to be done again.
 - Zero doesn't count as a root, so "a square equals five roots" has just one. The fifth form may have two,
   and both are shown.
 - A refused move says why, and doesn't count. Nor does a hint or a step that was undone, and the

@@ -29,6 +29,11 @@ It's best on a UTF-8 terminal of 80 by 24 or more. It saves nothing.
 | n, p | Go to the next or the previous puzzle. Each keeps its steps until you quit |
 | ?, q | Read the help, or quit |
 
+You can balance before you restore. Any shortfalls stay under what's left of their amount, and if one
+of a pair is used up, the other keeps the shortfall. Since there are no negative amounts, it's refused
+if, at one of the puzzle's roots, what's left wouldn't be larger than its shortfalls. A shortfall
+itself can't be balanced. Hints restore first, then balance, then scale.
+
 The first three puzzles teach one move each, and each round of six has all six forms. Fractional
 factors come in at puzzle 13, and fractional roots at 19.
 
@@ -53,8 +58,8 @@ two sides joined by "=".
 - A **side** is amounts joined by "and". Each "less" and its term is a shortfall under the last amount
   before it, as in `20 dirhams less 1 root less 1 square and 3 roots`.
 - A **pair** of amounts in round brackets shares the shortfall that must follow it. Use one where
-  neither amount alone outweighs the shortfall. Neither can be balanced until that's restored, and
-  then they're ordinary amounts.
+  neither amount alone outweighs the shortfall. Either can be balanced, and once the shortfall is
+  restored they're ordinary amounts.
 - What comes before the line's last colon is its **story**, which is shown under the lanes and in the
   account. It can't have a tab or any other control character.
 
@@ -87,11 +92,14 @@ The proofs are about the game's own values. They stop before anything is written
   teacher's problems too. Reading the lines and checking their sizes are only tested.
 - **Moves.** Each move does what its name says with the chosen term, and is refused only when one of
   the rules forbids it. No move or undo changes the equation's positive solutions.
+- **Balancing.** It takes the smaller of two like amounts from each side. Every other term keeps its
+  number and its order, and the shortfalls stay under what's left. Two like amounts are refused just
+  when, at some root, what's left above a shortfall wouldn't be larger than its shortfalls together.
 - **Amounts.** The fraction that's worked out for each term is exact. At each of the puzzle's roots,
   every amount or pair is larger than its shortfalls, at the start and after any moves. The builder
-  gets that by checking each shortfall that it draws, and a lesson by checking each problem. (A
-  shortfall can't stand alone, because the types have no place for one.) A lane never has two amounts
-  of one kind, nor a shortfall under its own kind.
+  gets that by checking each shortfall that it draws, a lesson by checking each problem, and a
+  balancing by checking what it would leave. (A shortfall can't stand alone, because the types have no
+  place for one.) A lane never has two amounts of one kind, nor a shortfall under its own kind.
 - **Forms.** An equation counts as finished exactly when it's in one of the six forms, in any order
   of its terms and sides, and it's given the right form.
 - **Finishing.** After any moves, there's a move left to make unless the puzzle is finished. The
@@ -155,4 +163,5 @@ in 64 bits.
 | view, lanes, account, guide, main | The screen and its keys |
 | proofs/ | The lemmas behind the claims |
 | games.tests, reading.tests | Whole games, and a reader of the game's words |
+| balancing.tests | Every order of moves, with a plain model of balancing |
 | classes.tests, drafts.tests | A class's games by the keys, and random problems with a model of their checks |
