@@ -81,46 +81,44 @@ message and status 1.
 
 ## What's proved
 
-The proofs are about the game's own values. They stop before anything is written in digits or words.
+These rules are proved of the numbers and equations that the game holds, for a seed's puzzles and a
+teacher's alike. Showing them on the screen, in digits, words or pictures, is only tested. So is that
+the game never stops on an error, such as a number too large for 64 bits. No number wraps around.
 
 - **Puzzles.** A seed's puzzle has the same solutions as the standard form that it was built from,
   and at least one is a positive fraction.
-- **Lessons.** Once a line has been read as an equation within the limits, it's accepted, unchanged,
-  just when it repeats no kind, some positive fraction solves it but not every one, and its
-  shortfalls are small enough at each root. Otherwise the reason that's found is true of it, and a
-  root that's named is the lowest where a shortfall is too large. All that follows holds for a
-  teacher's problems too. Reading the lines and checking their sizes are only tested.
-- **Moves.** Each move does what its name says with the chosen term, and is refused only when one of
-  the rules forbids it. No move or undo changes the equation's positive solutions.
+- **Lessons.** A teacher's equation is accepted, unchanged, exactly when it repeats no kind, some
+  positive fraction solves it but not every one, and its shortfalls are small enough at each root.
+  Otherwise the reason for refusing it is true, and a root that's named is the lowest where a shortfall
+  is too large. Reading the equations from the file and checking their sizes are only tested.
+- **Moves.** Restoring adds the chosen shortfall to both sides, and scaling divides every term by the
+  chosen amount. A move is refused only when a rule forbids it. No move or undo changes the equation's
+  positive solutions.
 - **Balancing.** It takes the smaller of two like amounts from each side. Every other term keeps its
-  number and its order, and the shortfalls stay under what's left. Two like amounts are refused just
-  when, at some root, what's left above a shortfall wouldn't be larger than its shortfalls together.
-- **Amounts.** The fraction that's worked out for each term is exact. At each of the puzzle's roots,
-  every amount or pair is larger than its shortfalls, at the start and after any moves. The builder
-  gets that by checking each shortfall that it draws, a lesson by checking each problem, and a
-  balancing by checking what it would leave. (A shortfall can't stand alone, because the types have no
-  place for one.) A lane never has two amounts of one kind, nor a shortfall under its own kind.
+  number and its order, and the shortfalls stay under what's left. It's refused for two like amounts
+  exactly when, at some root, it would leave an amount or a pair no larger than its shortfalls together.
+- **Amounts.** Each term is an exact fraction, and a shortfall never stands alone. At each of the
+  puzzle's roots, every amount or pair is larger than its shortfalls. The game checks that whenever it
+  builds a puzzle, reads a problem or balances, and the other moves can't break it. A lane never has
+  two amounts of one kind, nor a shortfall under its own kind.
 - **Forms.** An equation counts as finished exactly when it's in one of the six forms, in any order
   of its terms and sides, and it's given the right form.
 - **Finishing.** After any moves, there's a move left to make unless the puzzle is finished. The
   hints reach the finish by a shortest way, and the count of fewest moves is right. A hint or a
   refusal is kept only while it's true of the term that you're pointing at.
-- **Solutions.** The finish always finds the roots. They're positive and solve the equation that you
-  began with, and no other positive fraction does. Two roots are distinct and rising. Each number
-  that's worked out for a recipe is the one that the recipe calls for.
-- **Steps.** The record has the moves that you made and didn't undo, in your order, each with the
-  amount that it moved and the equation that it left. A refusal, a hint or pointing adds nothing to
-  it.
-- **Seeds.** Going to the next or the previous puzzle keeps the seed or the lesson, and opens its
-  puzzle of that number. That marks the puzzle's form if it's finished, and changes no other mark.
-- **Coming back.** A puzzle that you've visited has the steps and the cursor that you left it with,
-  and no hint or refusal. Any other opens at its start. No move, undo, hint or pointing in one puzzle
-  changes another.
-- **Scales.** The count of a picture's whole marks is how many times the scale goes into the amount,
-  and a part of one is called for just when something is left over. At one scale, a larger amount never
-  has a lower count. Given a kind's amounts and the room for each, the game finds the smallest of its
-  scales at which they all fit, if there is one, by drawing and measuring them. Gathering the amounts,
-  working out the room and drawing the marks are only tested.
+- **Solutions.** A finished puzzle always gets its roots. They're positive and solve the equation that
+  you began with, and no other positive fraction does. If there are two, they differ, and the smaller
+  is first. Each number in al-Khwarizmi's recipe is worked out correctly.
+- **Steps.** The game keeps the moves that you made and didn't undo, in your order, each with the
+  amount that it moved and the equation that it left. A refusal, a hint or pointing is never a step.
+- **Changing puzzles.** The next or the previous puzzle is from the same seed or lesson. One that
+  you've visited has the steps and the cursor that you left it with, and no hint or refusal. Any other
+  opens at its start. Opening a puzzle marks its form as reached if it's finished, and changes no other
+  mark. No move, undo, hint or pointing in one puzzle changes another.
+- **Pictures.** The count of whole marks is how many times the scale goes into the amount, with a part
+  of a mark exactly when something is left over. So at one scale, a larger amount never has a lower
+  count. The game takes the smallest of its scales at which all of a kind's pictures fit, if there is
+  one. Which pictures it measures, how much room each has, and drawing the marks are only tested.
 
 ## What's only tested
 
@@ -144,9 +142,6 @@ The proofs are about the game's own values. They stop before anything is written
 - That an account is shown from its top when you come back to it.
 - Which key does what, the words for a refusal, where the cursor goes, the marks that moves put on
   the forms, that n stops at a lesson's last problem, the rest of the layout and the options.
-
-Overflow is checked as the game runs, so no number wraps around. The proofs cover numbers that fit
-in 64 bits.
 
 ## The code
 
