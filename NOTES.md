@@ -1,13 +1,5 @@
 # Notes
 
-## Open questions
-- Should b ever leave an amount that's no larger than its shortfalls? "Let me balance before I restore"
-  lets b balance under any shortfall, but rule 3 forbids a negative amount. In `10 dirhams less 1 root
-  and 3 roots = 9 dirhams and 1 square and 1/2 root`, whose root is 2, it would leave "a dirham less a
-  root". The ticket doesn't name rule 3, so the rule is kept, and just such balancings are still refused.
-  They're common: of those that the old rule refused at the start of a seed's puzzle (4 to 24, in seeds
-  0 to 9,999), about a quarter are now allowed. To allow the rest, rule 3 would have to change.
-
 ## Rules that must always hold
 1. No move of mine, and no undo, gains or loses a positive solution.
 2. Every amount is an exact fraction, and nothing is ever rounded.
