@@ -97,6 +97,33 @@ test "a lesson with bad lines isn't played, and standard error has just a line f
   expect Stderr.bytes.utf8() == "line 1: its root isn't a fraction\nline 3: has no positive root\n"
 }
 
+test "a story with an equals sign is refused, and says why" {
+  run_as_written()
+  lines = """
+    2 roots = 8 dirhams  # answer: 1 root = 4 dirhams
+    2 roots = 8 dirhamsSecond: 3 roots = 9 dirhams
+    Page 8: his first example: 1 square and 10 roots = 39 dirhams
+    We'd write 2x = 6: 2 roots = 6 dirhams
+    """
+  set_lesson(lines)
+  Stdin.after(1s, "q")
+  expect main() == 1 and Stdout.out.is_empty() and Log.lines.is_empty()
+  reason = "can't be read: a story, which is all that comes before the last colon, can't have \"=\""
+  expect Stderr.bytes.utf8() == "line 1: {reason}\nline 2: {reason}\nline 4: {reason}\n"
+}
+
+const indented_comments = "  # old: 2 roots = 6 dirhams\n\t# a note\n"
+
+test "a comment may be indented, and # is ordinary text in a story" {
+  run_as_written()
+  set_lesson("{indented_comments}Problem #3: 3 roots = 9 dirhams\n")
+  Stdin.after(1s, "q")
+  expect main() == 0
+  screen = last_screen()
+  expect ["Puzzle 1 of 1 ", "▸3 roots", " 9 dirhams"].all(text => screen.contains(text))
+  expect screen.lines().any(line => line.trim() == "Problem #3")
+}
+
 fn is_refused_with(message: Str) -> Bool {
   main() == 1 and Stdout.out.is_empty() and Log.lines is [only] and only.contains(message)
 }
@@ -118,5 +145,11 @@ test "a lesson that's missing, isn't UTF-8 or has no problems gets a plain messa
   expect is_refused_with("can't read the lesson")
   Log.lines.clear()
   set_lesson("# Just a comment\n")
+  expect is_refused_with("the lesson has no problems")
+}
+
+test "a lesson of indented comments has no problems" {
+  run_as_written()
+  set_lesson(indented_comments)
   expect is_refused_with("the lesson has no problems")
 }
