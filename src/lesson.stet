@@ -10,8 +10,13 @@ pub type Rejection = bad_lines(List<Text>) | no_problems
 
 // Fails with a Rejection.
 pub fn Lesson.new(text: Str) -> Lesson {
+  // No problem is lost, and none comes from a comment.
+  claim if succeeds { result.problems.size == equals_signs(text.lines()) }
+
   var problems = List<Problem>(), messages = List<Text>()
   for at, line in text.lines() {
+    invariant if messages.is_empty() { problems.size == equals_signs(text.lines()[..at]) }
+
     if unicode.trim(line).is_empty() or line.starts_with("#") { continue }
     found = read_problem(line) catch e {
       reason = match e {
@@ -63,5 +68,16 @@ fn flaw_text(flaw: Flaw) -> Text {
     :no_positive_root => "has no positive root"
     :irrational_root => "its root isn't a fraction"
     :outweighed_at(root) => "at the root {root}, a shortfall isn't smaller than what it diminishes"
+  }
+}
+
+// How many there are outside comments, for the claims.
+spec fn equals_signs(lines: [Str]) -> Int {
+  lines.sum(line => if is_comment(line) { 0 } else { line.bytes.count_of('=') })
+}
+
+spec fn is_comment(line: Str) -> Bool {
+  any at, byte in line.bytes {
+    byte == '#' and every earlier in line.bytes[..at] { earlier is ' ' | '\t' }
   }
 }

@@ -87,6 +87,29 @@ test "any run of the notation's words is played or gets one message" (choices: L
   expect messages("1 root = 2 dirhams\n{each("", "3 roots = 1 square and ")}{line}").size <= 1
 }
 
+// Each line has one or two problems, and no two in the lesson are alike.
+test "a lesson plays each problem that's outside a comment, or else it's refused" {
+  (indents, marks) = (["", " ", "\t", " \t "], ["", "#", "# old: ", "Page #3: ", "Page 8: first: "])
+  joints = [" ", ": ", "  # answer: ", "Second: "]
+  var rng = random.new(820)
+  for _ in 0..3000 {
+    var text = "1 root = 99 dirhams", set: List<Text> = ["x = 99"], is_well_written = true
+    for line in 0..rng.between(1, 3) {
+      (indent, mark) = (indents[rng.below(indents.size)], marks[rng.below(marks.size)])
+      numbers = List.filled_by(rng.between(1, 2), at => 1 + 2 * line + at)
+      written = numbers.map(number => "2 roots = {number} dirhams")
+      text.add("\n{indent}{mark}{written.join(joints[rng.below(joints.size)])}")
+      if mark.starts_with("#") { continue }
+      set.append(numbers.map(number => "2x = {number}"))
+      has_tab_in_story = indent.has('\t') and not mark.is_empty()
+      if numbers.size > 1 or has_tab_in_story { is_well_written = false }
+    }
+
+    expect (text, messages(text).is_empty()) == (text, is_well_written)
+    if is_well_written { expect equations(text) == set }
+  }
+}
+
 test "a problem is refused just as a plain model says, or else has the terms that were written" {
   var rng = random.new(820), seen = Set<Text>()
   for _ in 0..3000 {

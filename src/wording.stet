@@ -30,6 +30,8 @@ data Group { term: Written, partner: Written? = none, shortfalls: List<Written> 
 
 // Fails with an Unreadable if any of the line is, and only otherwise with a TooLarge.
 pub fn read_line(line: Str) -> Worded {
+  claim if succeeds { line.bytes.count_of('=') == 1 }
+
   (before, after) = line.cut_last(':')
   story = if after is none { none } else { read_story(before) }
   [left_text, right_text] = (after else line).split('=').list() else fail Unreadable.two_sides
