@@ -18,6 +18,8 @@
     only for one of the README's reasons, and only if that's true of it.
 11. Balancing takes exactly the same amount from each side, and changes no other term's number.
 12. The count of fewest moves is right, and the hints finish by a shortest way from wherever I've got to.
+13. Every "=" outside a comment joins the sides of a problem that I can play, or else the lesson is
+    refused.
 
 ## Other rules
 - A restored shortfall joins the other lane's amount of its kind, if there is one, so a lane never has

@@ -50,8 +50,8 @@ five. A screen that's too narrow for a kind's pictures leaves them out.
     100 dirhams = 2 7/9 squares
     I divided ten into two parts: (100 dirhams and 2 squares) less 20 roots = 58 dirhams
 
-Each line of the UTF-8 file is a problem, unless it's blank or its first character is #. A problem is
-two sides joined by "=".
+Each line of the UTF-8 file is a problem, unless it's blank or a comment. A comment's first character
+after any spaces or tabs is #. Anywhere else, # is ordinary text. A problem is two sides joined by "=".
 
 - A **term** is a positive number (`3`, `7/12`, `25/9` or `2 7/9`) and then square, root or dirham,
   with or without an s. Capitals and extra spaces don't matter.
@@ -61,7 +61,7 @@ two sides joined by "=".
   neither amount alone outweighs the shortfall. Either can be balanced, and once the shortfall is
   restored they're ordinary amounts.
 - What comes before the line's last colon is its **story**, which is shown under the lanes and in the
-  account. It can't have a tab or any other control character.
+  account. It can't have "=", a tab or any other control character.
 
 The whole lesson is checked first. If any line is bad, nothing is played, the exit status is 1, and
 standard error has "line N: " and the first of these reasons that applies, for each bad line.
@@ -90,7 +90,9 @@ the game never stops on an error, such as a number too large for 64 bits. No num
 - **Lessons.** A teacher's equation is accepted, unchanged, exactly when it repeats no kind, some
   positive fraction solves it but not every one, and its shortfalls are small enough at each root.
   Otherwise the reason for refusing it is true, and a root that's named is the lowest where a shortfall
-  is too large. Reading the equations from the file and checking their sizes are only tested.
+  is too large. A lesson that's accepted has as many problems as it has "=" outside comments, and each
+  problem's line has just one. Reading the equations from the file and checking their sizes are only
+  tested.
 - **Moves.** Restoring adds the chosen shortfall to both sides, and scaling divides every term by the
   chosen amount. A move is refused only when a rule forbids it. No move or undo changes the equation's
   positive solutions.

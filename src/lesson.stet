@@ -3,6 +3,8 @@ import unicode
 import ./problem { Flaw, Problem }
 import ./wording { TooLarge, Unreadable }
 
+const blanks = ascii_set(" \t")
+
 pub type Lesson { pub readonly problems: List<Problem> } where problems.size > 0
 
 // `bad_lines` has a message for each, in order.
@@ -17,7 +19,7 @@ pub fn Lesson.new(text: Str) -> Lesson {
   for at, line in text.lines() {
     invariant if messages.is_empty() { problems.size == equals_signs(text.lines()[..at]) }
 
-    if unicode.trim(line).is_empty() or line.starts_with("#") { continue }
+    if unicode.trim(line).is_empty() or line.trim_start_chars(blanks).starts_with("#") { continue }
     found = read_problem(line) catch e {
       reason = match e {
         Unreadable(needed) => "can't be read: {unreadable_text(needed)}"
@@ -43,13 +45,14 @@ fn read_problem(line: Str) -> Problem {
 }
 
 table unreadable_text(needed: Unreadable) -> Str {
-  :plain_story      => "a story can't have a tab or any other control character"
-  :two_sides        => "a problem is two sides joined by \"=\", after any story and its colon"
-  :number           => "a term begins with a positive number, such as 3, 7/12 or 2 7/9"
-  :kind             => "a term's number is followed by square, root or dirham"
-  :joining_word     => "terms are joined by \"and\" or \"less\""
-  :pair             => "brackets hold two amounts joined by \"and\""
-  :shared_shortfall => "a pair in brackets is followed by \"less\" and its shortfall"
+  :story_without_equals => "a story, which is all that comes before the last colon, can't have \"=\""
+  :plain_story          => "a story can't have a tab or any other control character"
+  :two_sides            => "a problem is two sides joined by \"=\", after any story and its colon"
+  :number               => "a term begins with a positive number, such as 3, 7/12 or 2 7/9"
+  :kind                 => "a term's number is followed by square, root or dirham"
+  :joining_word         => "terms are joined by \"and\" or \"less\""
+  :pair                 => "brackets hold two amounts joined by \"and\""
+  :shared_shortfall     => "a pair in brackets is followed by \"less\" and its shortfall"
 }
 
 fn too_large_text(excess: TooLarge) -> Text {

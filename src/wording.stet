@@ -14,6 +14,7 @@ pub data Worded { story: Text?, sides: Equation }
 
 // What a line needs in order to be read.
 pub type Unreadable =
+  | story_without_equals
   | plain_story
   | two_sides
   | number
@@ -48,6 +49,7 @@ pub fn read_line(line: Str) -> Worded {
 }
 
 fn read_story(text: Str) -> Text? {
+  if text.has('=') { fail Unreadable.story_without_equals }
   if text.chars.any(c => unicode.category(c) is :control) { fail Unreadable.plain_story }
 
   // The screen would start a row at each of these separators, and has few rows to spare.

@@ -33,10 +33,21 @@ test "a pair in brackets shares its shortfall" {
 }
 
 test "the story is what comes before the last colon" {
-  expect story_of(" Page 8: x = (1/2)  less #3 : 1 root = 2 dirhams")
-    == "Page 8: x = (1/2)  less #3"
+  expect story_of(" Page 8: x is (1/2)  less #3 : 1 root = 2 dirhams")
+    == "Page 8: x is (1/2)  less #3"
   expect story_of(each("1 root = 2 dirhams", ":1 root = 2 dirhams", "  : 1 root = 2 dirhams"))
     is none
+}
+
+test "a story has no equals sign, whatever else is wrong with the line" {
+  expect read_line(
+    each(
+      " Page 8: x = (1/2)  less #3 : 1 root = 2 dirhams",
+      "1 root = 2 dirhams:",
+      "1 root = 2 dirhams\t# note: easy",
+      "{"=".repeat(151)}: 1 root = 2 dirhams",
+    )
+  ) fails Unreadable.story_without_equals
 }
 
 test "a story has no control characters" {
@@ -47,7 +58,7 @@ test "a story has no control characters" {
 
 test "a problem has two sides, and each begins and ends with a term" {
   expect read_line(
-    each("1 root", "1 root = 2 dirhams = 3 squares", "1 root = 2 dirhams:")
+    each("1 root", "1 root = 2 dirhams = 3 squares", "A story:")
   ) fails Unreadable.two_sides
   side = each("", "less 2 roots", "1 root and", "1 root less", "9 roots and less 1 square")
   expect read_line(each("{side} = 8 dirhams", "8 dirhams = {side}")) fails Unreadable.number
