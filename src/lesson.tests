@@ -81,6 +81,19 @@ test "blank lines are counted, a size comes before a repeat, and a root is a mix
     ]
 }
 
+test "a mixed number's fraction is less than one, and its top doesn't begin with 0" {
+  number = each("1 000/4", "1 250/4", "1 001/4", "2 4/4", "2 0/4")
+  expect messages("{number} dirhams = 2 roots") == [
+    "line 1: can't be read: a mixed number's fraction is less than one, its top can't begin with 0, and thousands aren't set apart",
+  ]
+}
+
+test "a fraction that stands alone may be over one, and a mixed number's whole part may be 0" {
+  expect equations(
+    ["1000/4", "2 2/4", "0 1/2", "001/4"].map(number => "{number} dirhams = 2 roots").join("\n")
+  ) == ["250 = 2x", "2 1/2 = 2x", "1/2 = 2x", "1/4 = 2x"]
+}
+
 test "any run of the notation's words is played or gets one message" (choices: List<u8>) {
   pieces = "1 0 2/3 1000 7 / root squares dirhams and less ( ) = : é".words().list()
   line = choices.map(choice => pieces[choice % pieces.size]).join(" ")
