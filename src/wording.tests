@@ -1,4 +1,5 @@
 import ./notation { write }
+import ./reading { Ratio, ratio, rows_of }
 
 fn read_as(line: Str) -> Text { write(read_line(line).sides) }
 
@@ -83,6 +84,30 @@ test "a number has to be positive, and in digits" {
     "٣",
   )
   expect read_line("{number} roots = 2 dirhams") fails Unreadable.number
+}
+
+// It's none if the number is refused.
+fn value_of(number: Str) -> Ratio? {
+  worded = read_line("{number} dirhams = 2 roots") catch _ { return none }
+  rows_of(worded.sides)[0].amount
+}
+
+test "a mixed number is read just when it lies between its whole part and the next" {
+  (whole, bottom) = (each(0, 1, 2, 999), each(1, 2, 4, 9, 10, 11, 100, 999, 1000))
+  for top in 0..=bottom + 11 {
+    value = ratio(whole * bottom + top, bottom)
+    is_between = value.is_over(ratio(whole)) and ratio(whole + 1).is_over(value)
+    expect value_of("{whole} {top}/{bottom}") == if is_between { value } else { none }
+    expect value_of("{whole} 0{top}/{bottom}") is none
+  }
+}
+
+// Over a larger bottom, as in 1 250/300, it may be a true mixed number.
+test "a top whose thousands are set apart is never played, over any bottom up to 100" {
+  (thousands, bottom) = (each(1, 12), each(1..=100))
+  for rest in 0..1000 {
+    expect value_of("{thousands} {rest.zero_pad(3)}/{bottom}") is none
+  }
 }
 
 test "a term ends with its kind, and the next is joined to it" {
