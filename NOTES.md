@@ -65,4 +65,4 @@
   reported before a `--puzzle` that's past the last.
 - A story loses the spaces at its ends, and one that's then empty is no story. Its characters are
   counted as Unicode code points. A line or paragraph separator in it is shown as a space.
-- A mixed number's fraction may be improper, and its whole part or its top may be 0.
+- A mixed number's whole part may be 0, and its fraction needn't be in lowest terms.

@@ -55,6 +55,8 @@ after any spaces or tabs is #. Anywhere else, # is ordinary text. A problem is t
 
 - A **term** is a positive number (`3`, `7/12`, `25/9` or `2 7/9`) and then square, root or dirham,
   with or without an s. Capitals and extra spaces don't matter.
+- A **mixed number**'s fraction must be less than one, and its top can't begin with 0. Thousands
+  aren't set apart, so write `1000/4`, and not `1 000/4` or `1,000/4`.
 - A **side** is amounts joined by "and". Each "less" and its term is a shortfall under the last amount
   before it, as in `20 dirhams less 1 root less 1 square and 3 roots`.
 - A **pair** of amounts in round brackets shares the shortfall that must follow it. Use one where

@@ -49,6 +49,7 @@ table unreadable_text(needed: Unreadable) -> Str {
   :plain_story          => "a story can't have a tab or any other control character"
   :two_sides            => "a problem is two sides joined by \"=\", after any story and its colon"
   :number               => "a term begins with a positive number, such as 3, 7/12 or 2 7/9"
+  :proper_fraction      => "a mixed number's fraction is less than one, its top can't begin with 0, and thousands aren't set apart"
   :kind                 => "a term's number is followed by square, root or dirham"
   :joining_word         => "terms are joined by \"and\" or \"less\""
   :pair                 => "brackets hold two amounts joined by \"and\""

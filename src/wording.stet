@@ -18,6 +18,7 @@ pub type Unreadable =
   | plain_story
   | two_sides
   | number
+  | proper_fraction
   | kind
   | joining_word
   | pair
@@ -99,9 +100,17 @@ fn Reader.term(edit self) -> Written {
 fn Reader.number(edit self) -> (Nat, Nat)? {
   first = try @digits()
   if @skip("/") { return (first, try @digits()) }
+  top_at = @at
   top = @digits() else return (first, Nat.from_u64(1))
   if not @skip("/") { return none }
   bottom = try @digits()
+  if bottom.is_zero() { return none }
+
+  // Otherwise 1 000/4, which is meant for 250, would be read as 1.
+  if @tokens[top_at].starts_with("0") or top.compare(bottom) >= 0 {
+    fail Unreadable.proper_fraction
+  }
+
   (first.mul(bottom).add(top), bottom)
 }
 

@@ -8,8 +8,9 @@ fn story_of(line: Str) -> Text? { read_line(line).story }
 test "a number is whole, a fraction or mixed" {
   expect read_as("3 squares and 7/12 root = 25/9 dirhams and 2 7/9 roots")
     == "3xx + 7/12x = 2 7/9 + 2 7/9x"
-  expect read_as("20/2 roots and 007 squares = 0 1/2 dirham and 1 4/3 roots")
+  expect read_as("20/2 roots and 007 squares = 0 1/2 dirham and 2 2/06 roots")
     == "10x + 7xx = 1/2 + 2 1/3x"
+  expect read_line("1 4/3 roots = 2 dirhams") fails Unreadable.proper_fraction
 }
 
 test "capitals, plurals and extra spaces don't matter" {
