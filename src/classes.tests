@@ -1,4 +1,4 @@
-// Plays a class's lessons and seeds by the keys, at 80 by 24.
+// Plays a class's lessons and seeds by the keys, at 80 by 24 unless a test gives a size.
 import extra/term_ui as ui
 import ./app { App }
 import ./lesson { Lesson }
@@ -30,6 +30,12 @@ fn Pupil.seeded(seed: Int, number: Int) -> Pupil {
 fn Pupil.press(edit self, keys: Str) -> Text {
   @session.send_keys(keys)
   @session.render((edit provider) => with ui.View = edit provider { view.show(edit @app) }).text()
+}
+
+// Returns the screen at its new size.
+fn Pupil.resize(edit self, columns: Int, rows: Int) -> Text {
+  @session.resize((columns, rows))
+  @press("")
 }
 
 // Returns the last screen's words.
@@ -255,4 +261,55 @@ test "the longest label that a scaling can make is whole" {
   expect labels(pupil.press("s"))
     == [["1 square", "└ less 1 499999/500000 dirhams"], ["1 root", "1/500000 dirham"]]
   expect pupil.follow_hints().contains("The root is two.")
+}
+
+const taller = "Make the window taller."
+
+// As they stand one above the other.
+const nineteenth_terms: List<Text> = [
+  "3 squares",
+  "└ less 2 1/2 roots",
+  "1 root",
+  "3 squares",
+  "├ less 2 1/4 dirhams",
+  "└ less 1 root",
+]
+
+test "a window that's too short says so, and no move is made in it" {
+  var pupil = Pupil.seeded(1, 19)
+  short = pupil.resize(60, 10)
+  expect short.contains(taller) and not short.contains("│")
+  expect pupil.press("{right}{down}{down}rh") == short
+  expect pupil.resize(60, 13).contains(taller)
+
+  start = pupil.resize(60, 14)
+  expect labels(start)[0] == nineteenth_terms and start.lines()[2].contains("▸3 squares")
+  expect not start.contains(taller)
+
+  _ = pupil.press("hr")
+  _ = pupil.resize(60, 10)
+  _ = pupil.press("u")
+  expect pupil.resize(80, 24).contains("You restored") and pupil.app.work.steps.size == 1
+}
+
+test "n, p, the help and quitting still work in it" {
+  var pupil = Pupil.seeded(1, 19)
+  short = pupil.resize(60, 10)
+  expect pupil.press("n").contains("Puzzle 20 ") and pupil.press("p") == short
+  help = pupil.press("?")
+  expect help.contains("In Baghdad") and pupil.press(down) != help
+  expect pupil.press("?") == short and short.contains(taller)
+  _ = pupil.press("q")
+  expect pupil.session.has_quit()
+}
+
+test "a finished puzzle says so too, and comes back with its account where it was" {
+  var pupil = Pupil(sample, 5)
+  _ = pupil.follow_hints()
+  before = pupil.press(down.repeat(2))
+  expect not before.contains("Your steps")
+  short = pupil.resize(each(60, 80), each(1, 2, 6))
+  expect short.contains(taller) and not short.contains("│") and not short.contains("The root")
+  expect pupil.press(each("", "u", up, down, "\x1b[5~", "\x1b[6~", "\x1b[H", "\x1b[F")) == short
+  expect pupil.resize(80, 24) == before and pupil.press(up.repeat(2)).contains("Your steps")
 }
