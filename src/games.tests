@@ -302,6 +302,49 @@ test "every term and the cursor are shown, on any screen that has the rows for t
   }
 }
 
+// Returns the screen after a change of size and then these keys, with no frame between them.
+fn Student.screen_at(edit self, size: (Int, Int), keys: Str = "") -> Text {
+  @session.resize(size)
+  @session.send_keys(keys)
+  @session.render((edit provider) => with ui.View = edit provider { view.show(edit @app) }).text()
+}
+
+// Each key is pressed at a height that's near what the lanes need. A hint brings a burst of moves.
+fn check_heights(take game: App, columns: Int, presses: [(Key, u8)]) {
+  var student = Student { app: game, session: ui.Session.new(screen_size) }
+  for (key, height) in presses {
+    roomy = student.screen_at((80, 24))
+    before = student.app
+    terms = rows_of(before.work.current())
+    needed = rows_for_lanes(terms, columns) + 2
+    size = (columns, max(needed + 2 - height % 9, 1))
+    var watcher = Student { app: before, session: ui.Session.new(size) }
+    screen = watcher.screen_at(size)
+    shown = read_lanes(screen).0
+    _ = student.screen_at(size, if key is :hint { "hrhbhs" } else { typed(key) })
+
+    // No move is made while a term is hidden.
+    if student.app.work != before.work { expect shown.size == terms.size }
+
+    expect screen.contains("Make the window taller.") == (size.1 < needed)
+    if size.1 < needed {
+      expect shown.is_empty() and student.screen_at((80, 24)) == roomy
+      expect student.app.work == before.work and student.app.cursor == before.cursor
+    }
+  }
+}
+
+test "a puzzle is shown whole, or else it waits as it was for a taller window" (
+  seed: Int,
+  number: u8,
+  is_taught: Bool,
+  width: u8,
+  presses: List<(Key, u8)>,
+) {
+  game = if is_taught { draw_problem(seed, true).1 } else { App(seed, number % 30 + 1) }
+  check_heights(game, 32 + width % 64, presses.first_items(20))
+}
+
 // A row's term and picture, and the columns that the row has for a picture.
 data Drawn { term: Row, picture: Text, room: Int }
 
