@@ -20,6 +20,7 @@
 12. The count of fewest moves is right, and the hints finish by a shortest way from wherever I've got to.
 13. Every "=" outside a comment joins the sides of a problem that I can play, or else the lesson is
     refused.
+14. No move is made while a term has no row on the screen.
 
 ## Other rules
 - A restored shortfall joins the other lane's amount of its kind, if there is one, so a lane never has
@@ -55,6 +56,9 @@
 - On a screen smaller than 80 by 24, the lanes come first. The sentence is cut short, and then the
   notice and the keys, before any term is. What's cut ends in an ellipsis. The six forms are listed
   only in the help.
+- "Make the window taller." has the heading above it and its keys below, if there are rows for them. It
+  goes by the lanes as they stand, so a move or an undo can bring it on. A hint, a refusal and the place
+  in an account all outlast it.
 - Letter keys work in either case.
 - In a lesson, the heading counts the problems and has no seed, and n does nothing on the last. The
   opening line is the story, or else "Bring the equation to one of the six forms.", and the account

@@ -19,6 +19,9 @@ the solution and your own steps in words.
 
 It's best on a UTF-8 terminal of 80 by 24 or more. It saves nothing.
 
+If the heading, the lanes and two more rows don't fit, "Make the window taller." takes the puzzle's
+place. Only n, p, ? and quitting work then. Once there's room, the puzzle is back as you left it.
+
 | Key | What it does |
 |-|-|
 | Arrows | Point at a term, or scroll a page |
@@ -140,6 +143,7 @@ the game never stops on an error, such as a number too large for 64 bits. No num
 - That fractions are in lowest terms.
 - That every term is shown on any screen that has the rows and columns for it, and that at 80 by 24 a seed's
   puzzle has its whole sentence, and a teacher's problem its whole story.
+- That a puzzle with too few rows takes no move, and comes back as it was.
 - That the pictures on the screen are whole, and that each kind's are at the smallest scale that has
   fitted since the puzzle's start. The tests read them back at every width from 32 to 104 columns,
   and at some others.

@@ -20,8 +20,7 @@ pub fn show(number: Int, story: Str?, work: Attempt, end: Finish, columns: Size)
     ])
   })
 
-  // A scroll's position goes by its name, so one puzzle's doesn't pass to the next.
-  ui.scroll("account {number}", () => {
+  ui.scroll(scroll_name(number), () => {
     ui.text("Your steps ({score(work)})", style: bold)
     if story is some(told) { entry("", told) }
     entry("", "At the start, {words.of_equation(work.start)}.")
@@ -34,6 +33,15 @@ pub fn show(number: Int, story: Str?, work: Attempt, end: Finish, columns: Size)
     for line in words.of_working(end.standard, end.solution) { entry("", line) }
   })
 }
+
+// Keeps the account's place while it has no rows. A scroll that isn't drawn at all loses it.
+pub fn hide(number: Int) {
+  ui.intercept_keys(event => event is :key(:page_up | :page_down, _))
+  ui.scroll(scroll_name(number), takes_focus: false, height: :fixed(0), () => {})
+}
+
+// A scroll's position goes by its name, so one puzzle's doesn't pass to the next.
+fn scroll_name(number: Int) -> Text { "account {number}" }
 
 fn score(work: Attempt) -> Text {
   (made, fewest) = (work.steps.size, moves.fewest(work.start))

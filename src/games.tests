@@ -270,11 +270,11 @@ test "so does a teacher's problem, with any keys" (seed: Int, has_pair: Bool, ke
   check_play(game, keys, draft.roots())
 }
 
-// The heading, and the lanes with their borders. On a narrow screen they may be one above the
-// other, with a row between them.
-fn rows_for_lanes(terms: [Row], columns: Int) -> Int {
+// The heading, the lanes with their borders, and two more. On a narrow screen the lanes may be one
+// above the other, with a row between them.
+fn rows_for_puzzle(terms: [Row], columns: Int) -> Int {
   on_left = terms.count(term => term.side is :left)
-  if columns >= 66 { 1 + max(on_left, terms.size - on_left) + 2 } else { 1 + terms.size + 5 }
+  if columns >= 66 { 3 + max(on_left, terms.size - on_left) + 2 } else { 3 + terms.size + 5 }
 }
 
 // The narrowest screen here is just wide enough for the longest label.
@@ -291,7 +291,7 @@ test "every term and the cursor are shown, on any screen that has the rows for t
     session.send_keys(typed(key))
     _ = session.render((edit provider) => with ui.View = edit provider { view.show(edit game) })
     terms = rows_of(game.work.current())
-    session.resize((columns, rows_for_lanes(terms, columns) + spare_rows % 16))
+    session.resize((columns, rows_for_puzzle(terms, columns) + spare_rows % 16))
     frame = session.render((edit provider) => with ui.View = edit provider { view.show(edit game) })
 
     // Lanes that are one above the other are read as one.
@@ -316,7 +316,7 @@ fn check_heights(take game: App, columns: Int, presses: [(Key, u8)]) {
     roomy = student.screen_at((80, 24))
     before = student.app
     terms = rows_of(before.work.current())
-    needed = rows_for_lanes(terms, columns) + 2
+    needed = rows_for_puzzle(terms, columns)
     size = (columns, max(needed + 2 - height % 9, 1))
     var watcher = Student { app: before, session: ui.Session.new(size) }
     screen = watcher.screen_at(size)

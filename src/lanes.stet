@@ -22,19 +22,28 @@ const space_columns = 1  // before a picture
 // A kind that has no scale has no pictures.
 type Scales = Map<Kind, Positive?>
 
+// The fewest rows that show every term, on a screen that has this many columns.
+pub fn height(sides: Equation, columns: Size) -> Size {
+  (left_rows, right_rows) = (sides.places(:left).size, sides.places(:right).size)
+  if columns < side_by_side_columns {
+    left_rows + 1 + right_rows + 2 * border_rows
+  } else {
+    max(left_rows, right_rows) + border_rows
+  }
+}
+
 // Side by side, the lanes are at least `rows` tall. Their height is fixed, so on a short screen
 // it's the rest of the page that's cut, and not a term.
 pub fn show(work: Attempt, cursor: Place?, columns: Size, rows: Size) {
   (sides, scales) = (work.current(), choose_scales(work, columns))
-  (left_rows, right_rows) = (sides.places(:left).size, sides.places(:right).size)
   if columns < side_by_side_columns {
-    ui.column(height: :fixed(left_rows + 1 + right_rows + 2 * border_rows), () => {
+    ui.column(height: :fixed(height(sides, columns)), () => {
       show_lane(sides, :left, cursor, columns, scales)
       ui.label("equal", align: :center)
       show_lane(sides, :right, cursor, columns, scales)
     })
   } else {
-    ui.row(height: :fixed(max(rows, max(left_rows, right_rows)) + border_rows), gap: 1, () => {
+    ui.row(height: :fixed(max(rows + border_rows, height(sides, columns))), gap: 1, () => {
       show_lane(sides, :left, cursor, columns, scales)
       ui.column(width: :fixed(2), padding: (0, 1), () => ui.label("══", style: Style {
         bold: true,

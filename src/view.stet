@@ -16,6 +16,12 @@ const lane_rows = 6
 const roomy_columns = 80
 const roomy_rows = 24
 
+// A puzzle is shown only if it has this many rows for what's said under the lanes.
+const min_rows_below = 2
+
+const heading_rows = 1
+const padding_columns = 1
+
 const bold = Style { bold: true }
 const faint = Style { dim: true }
 
@@ -47,27 +53,61 @@ table opening_text(number: Int) -> Str {
 pub fn show(edit app: App) {
   ui.with_size((columns, rows) => {
     is_roomy = columns >= roomy_columns and rows >= roomy_rows
-    ui.column(height: :fill, gap: if is_roomy { 1 } else { 0 }, padding: (1, 0), () => {
-      heading(app)
-      if app.is_reading_help {
-        help_page(edit app)
-      } else {
-        puzzle_page(edit app, columns, is_roomy)
-      }
-    })
+    rows_below = rows - heading_rows - lanes.height(app.work.current(), columns)
+    ui.column(
+      height: :fill,
+      gap: if is_roomy { 1 } else { 0 },
+      padding: (padding_columns, 0),
+      () => {
+        if app.is_reading_help {
+          help_page(edit app)
+        } else if rows_below < min_rows_below {
+          waiting_page(app, columns, rows)
+        } else {
+          puzzle_page(edit app, columns, is_roomy)
+        }
+      },
+    )
   })
 
+  if not app.is_reading_help and is_letter('n') { app.next_puzzle() }
+  if not app.is_reading_help and is_letter('p') { app.previous_puzzle() }
   if ui.is_pressed(:char('?')) { app.is_reading_help = not app.is_reading_help }
   if is_letter('q') { ui.quit() }
 }
 
 fn help_page(edit app: App) {
+  heading(app)
   guide.show_help()
   keys([("↑↓", "scroll"), ("?", "back"), ("q", "quit")])
   if ui.is_pressed(:escape) { app.is_reading_help = false }
 }
 
+// It stands in for a puzzle that has no room, and takes none of that puzzle's keys.
+fn waiting_page(app: App, columns: Size, rows: Size) {
+  message = [Run { text: "Make the window taller.", style: bold }]
+  spare_rows = rows - wrapped_rows(message, columns)
+  if spare_rows >= heading_rows { heading(app) }
+  ui.styled_text(message)
+  if spare_rows > heading_rows {
+    ui.column(height: :fill, () => keys([
+      ("n", "next"),
+      ("p", "previous"),
+      ("?", "help"),
+      ("q", "quit"),
+    ]))
+  }
+
+  if app.work.finish() is not none { account.hide(app.number) }
+}
+
+// How many rows a paragraph takes, on a screen that has this many columns.
+fn wrapped_rows(runs: [Run], columns: Size) -> Size {
+  tui.wrap(runs, max(columns - 2 * padding_columns, 1)).size
+}
+
 fn puzzle_page(edit app: App, columns: Size, is_roomy: Bool) {
+  heading(app)
   if app.work.finish() is some(end) {
     account.show(app.number, app.course.story(app.number), app.work, end, columns)
     keys([
@@ -83,8 +123,6 @@ fn puzzle_page(edit app: App, columns: Size, is_roomy: Bool) {
   }
 
   if is_letter('u') { app.undo() }
-  if is_letter('n') { app.next_puzzle() }
-  if is_letter('p') { app.previous_puzzle() }
 }
 
 fn heading(app: App) {
