@@ -313,3 +313,31 @@ test "a finished puzzle says so too, and comes back with its account where it wa
   expect pupil.press(each("", "u", up, down, "\x1b[5~", "\x1b[6~", "\x1b[H", "\x1b[F")) == short
   expect pupil.resize(80, 24) == before and pupil.press(up.repeat(2)).contains("Your steps")
 }
+
+test "on a short screen, a refusal and a hint are shown whole" {
+  var pupil = Pupil.seeded(1, 19)
+  _ = pupil.resize(60, each(15, 14))
+  for (key, said) in [
+    ("r", "Only a shortfall can be restored. Look for one that says \"less\"."),
+    ("h", "Hint: this shortfall diminishes the amount above it. Press r to restore it."),
+    ("u", "There's no step to take back."),
+  ] {
+    screen = pupil.press(key)
+    expect labels(screen)[0] == nineteenth_terms and flowing(screen).contains(said)
+  }
+}
+
+test "so is each hint of the fifth problem, and then its roots" {
+  var pupil = Pupil("(100 dirhams and 2 squares) less 20 roots = 58 dirhams")
+  _ = pupil.resize(60, 12)
+  for (key, hint) in [
+    ("r", "Hint: this shortfall diminishes the amount above it. Press r to restore it."),
+    ("b", "Hint: both sides have some of these. Press b to balance them."),
+    ("s", "Hint: there should be just one of these. Press s to scale."),
+  ] {
+    expect flowing(pupil.press("h")).contains(hint)
+    _ = pupil.press(key)
+  }
+
+  expect flowing(pupil.press("")).contains("The root is three, or else seven.")
+}
