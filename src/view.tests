@@ -189,6 +189,68 @@ test "on a small screen, the reason for a refusal is still whole" {
   expect flowing(player.press("r")).contains(refusal_text(:not_a_shortfall))
 }
 
+// The rows that a text takes, if each has as many of its words as fit. No word here has a hyphen.
+fn wrap_words(text: Str, width: Int) -> List<Text> {
+  var rows = List<Text>()
+  for word in text.words() {
+    if rows.last() is some(row) and row.size + 1 + word.size <= width {
+      rows[rows.size - 1].add(" {word}")
+    } else {
+      rows.push(word)
+    }
+  }
+
+  rows
+}
+
+// It's whole if the rows under the lanes can hold it. If not, it has them all, and an ellipsis.
+fn check_comes_first(text: Str, screen: Str, size: (Int, Int)) {
+  lines = screen.lines()
+  border = lines.find_last_where(line => line.contains("╯")) else panic("no lanes in {screen}")
+  (below, due) = (lines[border + 1..].map(line => line.trim()), wrap_words(text, size.0 - 2))
+  room = size.1 - (border + 1)
+  expect room >= 2 and lines[..border + 1].all(line => not line.contains("…") or line == lines[0])
+  if due.size <= room {
+    expect flowing(below.join(" ")).contains(text)
+  } else {
+    expect below.size == room and below[..room - 1] == due[..room - 1].map(row => row[..])
+    expect below[room - 1].ends_with("…")
+    expect due[room - 1].starts_with(below[room - 1].trim_suffix("…").trim())
+  }
+}
+
+test "on any screen, a hint, a refusal or the roots have first call on the rows under the lanes" {
+  (text, keys, said) = each(
+    (dividing_ten, "h", hint_text(:restore)),
+    (dividing_ten, "hrh", hint_text(:balance)),
+    (dividing_ten, "hrhbh", hint_text(:scale)),
+    (dividing_ten, "r", refusal_text(:not_a_shortfall)),
+    (dividing_ten, "{down}b", refusal_text(:is_a_shortfall)),
+    (dividing_ten, "{down}{down}b", refusal_text(:no_like_term)),
+    (dividing_ten, "b", refusal_text(:leaves_too_little)),
+    (dividing_ten, "s", refusal_text(:not_the_leading_kind)),
+    ("xx + 5 = 14", "s", refusal_text(:already_single)),
+    (dividing_ten, "u", "There's no step to take back."),
+    (dividing_ten, "hrhbhs", "The root is three, or else seven."),
+    ("2x = 8", "s", "The root is four."),
+    ("2xx + 182 = 40x", "s", "The root is seven, or else thirteen."),
+    (
+      "3x = 953140",
+      "s",
+      "The root is three hundred seventeen thousand seven hundred thirteen and a third.",
+    ),
+  )
+  var player = Player(text)
+  _ = player.press(keys)
+  for columns in 26..=82 {
+    least = 1 + lanes.height(player.app.work.current(), columns) + 2
+    for rows in least..least + 7 {
+      player.session.resize((columns, rows))
+      check_comes_first(said, player.press(""), (columns, rows))
+    }
+  }
+}
+
 test "a short or a narrow screen still shows the last term of each lane" {
   size = each((80, 14), (40, 24))
   var player = Player { app: App(4821, 13), session: ui.Session.new(size) }
