@@ -53,9 +53,11 @@
 - A picture has as many whole marks as the scale goes into the amount, and then the mark for a part of
   one if anything is left over. At any scale but 1 it ends with a space and the scale, as in "×5",
   which counts toward its width.
-- On a screen smaller than 80 by 24, the lanes come first. The sentence is cut short, and then the
-  notice and the keys, before any term is. What's cut ends in an ellipsis. The six forms are listed
-  only in the help.
+- On a screen smaller than 80 by 24, the sentence is cut short first, and then the keys. "There's no
+  step to take back." has its rows as a refusal does, but an opening line or one that tells a step gives
+  way before the keys. What has no row at all is left out. The six forms are listed only in the help.
+- After a finished puzzle's roots, rows go to its form's title, a row of the account, and then the keys.
+  The blank row in lanes of one term each comes last, and doesn't count toward the rows that they need.
 - "Make the window taller." has the heading above it and its keys below, if there are rows for them. It
   goes by the lanes as they stand, so a move or an undo can bring it on. A hint, a refusal and the place
   in an account all outlast it.

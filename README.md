@@ -21,6 +21,8 @@ It's best on a UTF-8 terminal of 80 by 24 or more. It saves nothing.
 
 If the heading, the lanes and two more rows don't fit, "Make the window taller." takes the puzzle's
 place. Only n, p, ? and quitting work then. Once there's room, the puzzle is back as you left it.
+After the heading and the lanes, rows go first to a hint, a refusal or a finished puzzle's roots. The
+sentence, the keys and the account give way to those, and what still doesn't fit ends in an ellipsis.
 
 | Key | What it does |
 |-|-|
@@ -144,6 +146,8 @@ the game never stops on an error, such as a number too large for 64 bits. No num
 - That every term is shown on any screen that has the rows and columns for it, and that at 80 by 24 a seed's
   puzzle has its whole sentence, and a teacher's problem its whole story.
 - That a puzzle with too few rows takes no move, and comes back as it was.
+- That a hint, a refusal or the roots are whole if the rows under the lanes can hold them, at every
+  width from 26 to 82 columns.
 - That the pictures on the screen are whole, and that each kind's are at the smallest scale that has
   fitted since the puzzle's start. The tests read them back at every width from 32 to 104 columns,
   and at some others.

@@ -2,24 +2,22 @@
 import extra/term_ui as ui
 import extra/tui { Run, Style }
 import ./attempt { Attempt, Finish }
-import ./lanes
 import ./moves
 import ./words
 
 const bold = Style { bold: true }
 const margin_columns = 4
 
-// The answer stays in sight, and the account below it scrolls.
-pub fn show(number: Int, story: Str?, work: Attempt, end: Finish, columns: Size) {
+// The form's title, and the roots.
+pub fn answer(end: Finish) -> (Run, Run) {
   form = end.standard.form
-  ui.column(() => {
-    lanes.show(work, none, columns, 2)
-    ui.styled_text([
-      Run { text: "Form {form.number()}: {form.title}. ", style: bold },
-      Run { text: words.of_roots(end.solution), style: Style { color: :green, bold: true } },
-    ])
-  })
+  (
+    Run { text: "Form {form.number()}: {form.title}. ", style: bold },
+    Run { text: words.of_roots(end.solution), style: Style { color: :green, bold: true } },
+  )
+}
 
+pub fn show(number: Int, story: Str?, work: Attempt, end: Finish) {
   ui.scroll(scroll_name(number), () => {
     ui.text("Your steps ({score(work)})", style: bold)
     if story is some(told) { entry("", told) }

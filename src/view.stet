@@ -3,6 +3,7 @@ import extra/term_ui as ui
 import extra/tui { Run, Style }
 import ./account
 import ./app { App }
+import ./attempt { Finish }
 import ./forms { Form }
 import ./guide
 import ./lanes
@@ -64,7 +65,7 @@ pub fn show(edit app: App) {
         } else if rows_below < min_rows_below {
           waiting_page(app, columns, rows)
         } else {
-          puzzle_page(edit app, columns, is_roomy)
+          puzzle_page(edit app, columns, rows_below, is_roomy)
         }
       },
     )
@@ -89,14 +90,9 @@ fn waiting_page(app: App, columns: Size, rows: Size) {
   spare_rows = rows - wrapped_rows(message, columns)
   if spare_rows >= heading_rows { heading(app) }
   ui.styled_text(message)
-  if spare_rows > heading_rows {
-    ui.column(height: :fill, () => keys([
-      ("n", "next"),
-      ("p", "previous"),
-      ("?", "help"),
-      ("q", "quit"),
-    ]))
-  }
+  cut_to(spare_rows - heading_rows, () => {
+    keys([("n", "next"), ("p", "previous"), ("?", "help"), ("q", "quit")])
+  })
 
   if app.work.finish() is not none { account.hide(app.number) }
 }
@@ -106,20 +102,17 @@ fn wrapped_rows(runs: [Run], columns: Size) -> Size {
   tui.wrap(runs, max(columns - 2 * padding_columns, 1)).size
 }
 
-fn puzzle_page(edit app: App, columns: Size, is_roomy: Bool) {
+// What needs more rows than this ends in an ellipsis, or is left out if there are none.
+fn cut_to(rows: Int, children: fn()) {
+  if rows > 0 { ui.column(height: :at_most(rows), children) }
+}
+
+fn puzzle_page(edit app: App, columns: Size, rows_below: Size, is_roomy: Bool) {
   heading(app)
   if app.work.finish() is some(end) {
-    account.show(app.number, app.course.story(app.number), app.work, end, columns)
-    keys([
-      ("↑↓", "scroll"),
-      ("n", "next"),
-      ("p", "previous"),
-      ("u", "undo"),
-      ("?", "help"),
-      ("q", "quit"),
-    ])
+    ending(app, end, columns, rows_below)
   } else {
-    board(edit app, columns, is_roomy)
+    board(edit app, columns, rows_below, is_roomy)
   }
 
   if is_letter('u') { app.undo() }
@@ -142,22 +135,61 @@ fn heading(app: App) {
   )
 }
 
-fn board(edit app: App, columns: Size, is_roomy: Bool) {
+// The answer stays in sight, and the account below it scrolls. On a short screen the rows go to the
+// roots, the form's title, a row of the account and the keys, in that order.
+fn ending(app: App, end: Finish, columns: Size, rows_below: Size) {
+  (title, roots) = account.answer(end)
+  spare_rows = rows_below - wrapped_rows([title, roots], columns)
+  ui.column(() => {
+    // Lanes of one term each have a blank row, once the account and the keys have one too.
+    lanes.show(app.work, none, columns, if spare_rows > 2 { 2 } else { 0 })
+    if spare_rows >= 0 {
+      ui.styled_text([title, roots])
+    } else {
+      cut_to(rows_below - wrapped_rows([roots], columns), () => ui.styled_text([title]))
+      ui.styled_text([roots])
+    }
+  })
+
+  if spare_rows > 0 {
+    account.show(app.number, app.course.story(app.number), app.work, end)
+  } else {
+    account.hide(app.number)
+  }
+
+  cut_to(spare_rows - 1, () => keys([
+    ("↑↓", "scroll"),
+    ("n", "next"),
+    ("p", "previous"),
+    ("u", "undo"),
+    ("?", "help"),
+    ("q", "quit"),
+  ]))
+}
+
+fn board(edit app: App, columns: Size, rows_below: Size, is_roomy: Bool) {
   lanes.show(app.work, app.cursor, columns, if is_roomy { lane_rows } else { 0 })
+
+  // A hint or a refusal has its rows first, or the key that asked for it would seem to do nothing.
+  is_urgent = app.notice.is_about_the_cursor()
+  notice = [Run { text: notice_text(app), style: Style { bold: is_urgent } }]
+  comes_first = is_urgent or app.notice is :nothing_to_undo
+  spare_rows = rows_below - if comes_first { wrapped_rows(notice, columns) } else { 0 }
+  sentence_rows = Int(spare_rows > 1)  // at least
 
   // The longest sentence needs every row down to the notice, so there's no gap between them. On a
   // smaller screen it's the first thing to be cut short, since the lanes say the same.
   ui.column(height: :fill, () => {
-    ui.column(height: :fill, () => {
-      ui.text(words.sentence(words.of_equation(app.work.current())), style: Style { italic: true })
-    })
+    if sentence_rows > 0 {
+      sentence = words.sentence(words.of_equation(app.work.current()))
+      ui.column(height: :fill, () => ui.text(sentence, style: Style { italic: true }))
+    }
 
-    is_urgent = app.notice.is_about_the_cursor()
-    ui.text(notice_text(app), style: Style { bold: is_urgent })
+    ui.styled_text(notice)
   })
 
   if is_roomy { guide.show_forms(app.reached) }
-  ui.column(() => {
+  cut_to(spare_rows - sentence_rows, () => {
     keys([("←↑↓→", "point"), ("r", "restore"), ("b", "balance"), ("s", "scale"), ("u", "undo")])
     keys([("h", "hint"), ("n", "next"), ("p", "previous"), ("?", "help"), ("q", "quit")])
   })
