@@ -341,3 +341,25 @@ test "so is each hint of the fifth problem, and then its roots" {
 
   expect flowing(pupil.press("")).contains("The root is three, or else seven.")
 }
+
+const nothing_to_scale = "Nothing can be scaled now. Restore or balance first."
+
+test "if nothing can be scaled, s says so" {
+  (start, keys) = each(
+    (Pupil("40 dirhams less 1 square = 3 roots").app, "{right}s"),
+    (Pupil.seeded(1, 1).app, "{right}s"),
+    (Pupil("10 dirhams less 1 root = 4 dirhams").app, "s"),
+  )
+  var pupil = Pupil { app: start, session: ui.Session.new((80, 24)) }
+  expect pupil.press(keys).contains(nothing_to_scale) and pupil.app.work.steps.is_empty()
+}
+
+test "the other refusals of s keep their words" {
+  var pupil = Pupil("2 squares = 8 dirhams")
+  expect pupil.press("{right}s")
+    .contains("Scale the squares. Only when there are none do you scale the roots.")
+  pupil = Pupil.seeded(1, 1)
+  expect pupil.press("s").contains("That's a single one already.")
+  pupil = Pupil("40 dirhams less 1 square = 3 roots")
+  expect pupil.press("{down}s").contains("A shortfall is something missing")
+}
