@@ -36,6 +36,10 @@ pub type App {
     }
     else => true
   }
+  // The player is told to scale only when something can be scaled.
+  claim if @notice is :hint(:scale) | :refused(:not_the_leading_kind) {
+    moves.allows_scaling(@work.current())
+  }
 
 pub fn App.new(seed: Int, number: Positive) -> App {
   claim result.is_at_start_of(:seeded(seed), number) and result.set_aside.is_empty()

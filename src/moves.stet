@@ -235,6 +235,10 @@ pub spec fn is_first_allowed(sides: Equation, move: Move) -> Bool {
   }
 }
 
+pub spec fn allows_scaling(sides: Equation) -> Bool {
+  any place: Place { is_allowed(sides, Move { action: :scale, place }) }
+}
+
 pub spec fn is_stuck(sides: Equation) -> Bool {
   every move: Move { not is_allowed(sides, move) }
 }

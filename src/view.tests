@@ -406,8 +406,8 @@ test "nor is a long sentence, after an early scaling" {
   expect flowing(player.press("{right}s")).contains("and four and four elevenths dirhams.")
 }
 
-// What the game comes to after each move that's allowed.
-fn after_each_move(game: App) -> List<App> {
+// What the game comes to after each move, whether it's allowed or refused.
+fn after_each_try(game: App) -> List<App> {
   var found = List<App>()
   for side in Side.all {
     for row in 0..game.work.current().places(side).size {
@@ -417,12 +417,36 @@ fn after_each_move(game: App) -> List<App> {
         next.move_cursor(-lane_rows)
         next.move_cursor(row)
         next.act(action)
-        if next.notice is :did(_) { found.push(next) }
+        found.push(next)
       }
     }
   }
 
   found
+}
+
+fn after_each_move(game: App) -> List<App> {
+  after_each_try(game).filter(next => next.notice is :did(_))
+}
+
+// It goes by the words, so it covers an opening line as well as a hint or a refusal.
+test "after any order of moves, what's said about scaling is true" {
+  var waiting: List<App> = [App(each(0..4), each(1..=24))], seen = Set<Text>()
+  while waiting.pop() is some(game) {
+    if game.work.finish() is not none or not seen.add(write(game.work.current())) { continue }
+    tries = after_each_try(game)
+    can_scale = tries.any(next => next.notice is :did(:scaled(_)))
+    var hinted = copy game
+    hinted.hint()
+    for said in (tries + [game, hinted]).map(shown => notice_text(shown)) {
+      if said.contains("Scale ") or said.contains(" to scale") { expect can_scale }
+      if said.contains("Nothing can be scaled") {
+        expect not can_scale and tries.any(next => next.notice is :did(_))
+      }
+    }
+
+    waiting.append(after_each_move(game))
+  }
 }
 
 // The last two have the longest sentences in puzzles 19 to 24 of the seeds that the game chooses.
