@@ -21,6 +21,7 @@
 13. Every "=" outside a comment joins the sides of a problem that I can play, or else the lesson is
     refused.
 14. No move is made while a term has no row on the screen.
+15. I'm told to scale only when something can be scaled.
 
 ## Other rules
 - A restored shortfall joins the other lane's amount of its kind, if there is one, so a lane never has
@@ -40,6 +41,8 @@
   and both are shown.
 - A refused move says why, and doesn't count. Nor does a hint or a step that was undone, and the
   account leaves them out.
+- s on an amount of the wrong kind says "Scale the squares" if some other term can be scaled, and
+  otherwise "Nothing can be scaled now. Restore or balance first."
 - A hint or a refusal is about the term that's pointed at, so it goes when I point at another.
 - A form that's been reached stays marked until the game ends. A teacher's problem that's already in
   a form opens finished, with 0 moves, and marks that form when it's opened.

@@ -114,7 +114,9 @@ the game never stops on an error, such as a number too large for 64 bits. No num
   of its terms and sides, and it's given the right form.
 - **Finishing.** After any moves, there's a move left to make unless the puzzle is finished. The
   hints reach the finish by a shortest way, and the count of fewest moves is right. A hint or a
-  refusal is kept only while it's true of the term that you're pointing at.
+  refusal is kept only while it's true of the term that you're pointing at. The hint and the refusal
+  that tell you to scale are given only when some term can be scaled, and the refusal that says nothing
+  can be only when none can.
 - **Solutions.** A finished puzzle always gets its roots. They're positive and solve the equation that
   you began with, and no other positive fraction does. If there are two, they differ, and the smaller
   is first. Each number in al-Khwarizmi's recipe is worked out correctly.
@@ -152,6 +154,7 @@ the game never stops on an error, such as a number too large for 64 bits. No num
   fitted since the puzzle's start. The tests read them back at every width from 32 to 104 columns,
   and at some others.
 - That an account is shown from its top when you come back to it.
+- That an opening line tells you to scale only when you can.
 - Which key does what, the words for a refusal, where the cursor goes, the marks that moves put on
   the forms, that n stops at a lesson's last problem, the rest of the layout and the options.
 

@@ -40,6 +40,7 @@ pub type App {
   claim if @notice is :hint(:scale) | :refused(:not_the_leading_kind) {
     moves.allows_scaling(@work.current())
   }
+  claim if @notice is :refused(:nothing_to_scale) { not moves.allows_scaling(@work.current()) }
 
 pub fn App.new(seed: Int, number: Positive) -> App {
   claim result.is_at_start_of(:seeded(seed), number) and result.set_aside.is_empty()

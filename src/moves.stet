@@ -20,6 +20,7 @@ pub type Refusal =
   | no_like_term
   | leaves_too_little  // what's left of a like term wouldn't be larger than its shortfalls
   | not_the_leading_kind
+  | nothing_to_scale  // it's not of the leading kind, and no other term can be scaled either
   | already_single
 
 // Makes a move, or fails with a Refusal.
@@ -122,12 +123,26 @@ fn scale(before: Equation, place: Place) -> Step {
 
   if place.spot is :shortfall(_) { fail Refusal.is_a_shortfall }
   term = before.term_at(place)
-  if term.kind != leading_kind(before) { fail Refusal.not_the_leading_kind }
+  if term.kind != leading_kind(before) {
+    fail if can_scale(before) { Refusal.not_the_leading_kind } else { Refusal.nothing_to_scale }
+  }
+
   if term.parts == before.parts_per_whole { fail Refusal.already_single }
   Step {
     deed: :scaled(before.quantity(term)),
     after: Equation { ..before, parts_per_whole: term.parts },
   }
+}
+
+// Whether some amount of the leading kind isn't single yet.
+fn can_scale(sides: Equation) -> Bool {
+  claim result == has_amount_to_scale(sides)
+
+  kind = leading_kind(sides)
+  sides.all_places().any(place => {
+    term = sides.term_at(place)
+    place.spot is not :shortfall(_) and term.kind == kind and term.parts != sides.parts_per_whole
+  })
 }
 
 // The kind that has to become single: squares, or roots if there are no squares.
@@ -281,9 +296,24 @@ pub spec fn refusal(sides: Equation, move: Move) -> Refusal? {
     return if is_too_much { :leaves_too_little } else { none }
   }
 
-  has_squares = square_parts(sides) > 0
-  if term.kind != (if has_squares { :square } else { :root }) { return :not_the_leading_kind }
+  if not is_leading(sides, term) {
+    return if has_amount_to_scale(sides) { :not_the_leading_kind } else { :nothing_to_scale }
+  }
+
   if term.parts == sides.parts_per_whole { :already_single } else { none }
+}
+
+spec fn is_leading(sides: Equation, term: Term) -> Bool {
+  term.kind == if square_parts(sides) > 0 { :square } else { :root }
+}
+
+spec fn has_amount_to_scale(sides: Equation) -> Bool {
+  any place: Place {
+    sides.has_place(place)
+      and place.spot is not :shortfall(_)
+      and is_leading(sides, sides.term_at(place))
+      and sides.term_at(place).parts != sides.parts_per_whole
+  }
 }
 
 // At some root, the pile's shortfalls would come to as much as what's left of it, or more.

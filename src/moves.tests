@@ -69,7 +69,15 @@ test "roots are scaled only if there are no squares" {
   expect after("4x = 10", :scale, 0) == "x = 2 1/2"
   expect after("4x = 10", :scale, 1) fails :not_the_leading_kind
   expect after("4x = 2xx", :scale, 0) fails :not_the_leading_kind
-  expect after("10x - xx = 21", :scale, 0) fails :not_the_leading_kind
+  expect after("10x - xx = 21", :scale, 0) fails :nothing_to_scale
+}
+
+test "another term is called for only if it can be scaled" {
+  expect after("xx + 10x = 39", :scale, each(1, 2)) fails :nothing_to_scale
+  expect after("40 - 2xx = 2x", :scale, each(0, 2)) fails :nothing_to_scale
+  expect after("x + 3 = 7", :scale, each(1, 2)) fails :nothing_to_scale
+  expect after("xx + 4x = 3xx", :scale, 1) fails :not_the_leading_kind
+  expect after("xx + 4x = 3xx", :scale, 0) fails :already_single
 }
 
 test "a single square or a shortfall isn't scaled" {

@@ -32,6 +32,7 @@ table refusal_text(refusal: Refusal) -> Str {
   :no_like_term         => "The other side has no amount of this kind to balance it against."
   :leaves_too_little    => "That would leave an amount no larger than its shortfall. Restore that first."
   :not_the_leading_kind => "Scale the squares. Only when there are none do you scale the roots."
+  :nothing_to_scale     => "Nothing can be scaled now. Restore or balance first."
   :already_single       => "That's a single one already."
 }
 

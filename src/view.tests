@@ -229,6 +229,7 @@ test "on any screen, a hint, a refusal or the roots have first call on the rows 
     (dividing_ten, "{down}{down}b", refusal_text(:no_like_term)),
     (dividing_ten, "b", refusal_text(:leaves_too_little)),
     (dividing_ten, "s", refusal_text(:not_the_leading_kind)),
+    ("xx + 5 = 14", "{down}s", refusal_text(:nothing_to_scale)),
     ("xx + 5 = 14", "s", refusal_text(:already_single)),
     (dividing_ten, "u", "There's no step to take back."),
     (dividing_ten, "hrhbhs", "The root is three, or else seven."),
