@@ -176,12 +176,12 @@ fn board(edit app: App, columns: Size, rows_below: Size, is_roomy: Bool) {
   notice = [Run { text: notice_text(app), style: Style { bold: is_urgent } }]
   comes_first = is_urgent or app.notice is :nothing_to_undo
   spare_rows = rows_below - if comes_first { wrapped_rows(notice, columns) } else { 0 }
-  sentence_rows = Int(spare_rows > 1)  // at least
+  has_sentence = spare_rows > 1  // A single row goes to the keys.
 
   // The longest sentence needs every row down to the notice, so there's no gap between them. On a
   // smaller screen it's the first thing to be cut short, since the lanes say the same.
   ui.column(height: :fill, () => {
-    if sentence_rows > 0 {
+    if has_sentence {
       sentence = words.sentence(words.of_equation(app.work.current()))
       ui.column(height: :fill, () => ui.text(sentence, style: Style { italic: true }))
     }
@@ -190,7 +190,7 @@ fn board(edit app: App, columns: Size, rows_below: Size, is_roomy: Bool) {
   })
 
   if is_roomy { guide.show_forms(app.reached) }
-  cut_to(spare_rows - sentence_rows, () => {
+  cut_to(spare_rows - Int(has_sentence), () => {
     keys([("←↑↓→", "point"), ("r", "restore"), ("b", "balance"), ("s", "scale"), ("u", "undo")])
     keys([("h", "hint"), ("n", "next"), ("p", "previous"), ("?", "help"), ("q", "quit")])
   })
