@@ -34,16 +34,18 @@ sentence, the keys and the account give way to those, and what still doesn't fit
 | n, p | Go to the next or the previous puzzle. Each keeps its steps until you quit |
 | ?, q | Read the help, or quit |
 
-You can balance before you restore. Any shortfalls stay under what's left of their amount, and if one
-of a pair is used up, the other keeps the shortfall. Since there are no negative amounts, it's refused
-if, at one of the puzzle's roots, what's left wouldn't be larger than its shortfalls. A shortfall
-itself can't be balanced. Hints restore first, then balance, then scale.
+You can scale first, or balance before you restore, though you may then have to do it again. When you
+balance, any shortfalls stay under what's left of their amount, and if one of a pair is used up, the
+other keeps the shortfall. Since there are no negative amounts, it's refused if, at one of the puzzle's
+roots, what's left wouldn't be larger than its shortfalls. A shortfall itself can only be restored.
+Hints restore first, then balance, then scale.
 
 The first three puzzles teach one move each, and each round of six has all six forms. Fractional
 factors come in at puzzle 13, and fractional roots at 19.
 
-A large amount is drawn to a smaller scale. In a picture that ends with "×5", each mark stands for
-five. A screen that's too narrow for a kind's pictures leaves them out.
+Each kind is drawn to the smallest scale of 1, 2, 5, 10, 20, 50 and so on at which its pictures fit. In
+a picture that ends with "×5", each mark stands for five. A screen that's too narrow for a kind's
+pictures leaves them out.
 
 ## Writing a lesson
 
@@ -60,13 +62,14 @@ after any spaces or tabs is #. Anywhere else, # is ordinary text. A problem is t
 
 - A **term** is a positive number (`3`, `7/12`, `25/9` or `2 7/9`) and then square, root or dirham,
   with or without an s. Capitals and extra spaces don't matter.
-- A **mixed number**'s fraction must be less than one, and its top can't begin with 0. Thousands
-  aren't set apart, so write `1000/4`, and not `1 000/4` or `1,000/4`.
+- A **mixed number**'s fraction must be less than one, and its top can't begin with 0. It needn't be
+  in lowest terms, and the whole part may be 0. Thousands aren't set apart, so write `1000/4`, and not
+  `1 000/4` or `1,000/4`.
 - A **side** is amounts joined by "and". Each "less" and its term is a shortfall under the last amount
   before it, as in `20 dirhams less 1 root less 1 square and 3 roots`.
 - A **pair** of amounts in round brackets shares the shortfall that must follow it. Use one where
-  neither amount alone outweighs the shortfall. Either can be balanced, and once the shortfall is
-  restored they're ordinary amounts.
+  neither amount alone outweighs the shortfall. Either can be balanced or scaled, and once the
+  shortfall is restored they're ordinary amounts, in the same order.
 - What comes before the line's last colon is its **story**, which is shown under the lanes and in the
   account. It can't have "=", a tab or any other control character.
 
