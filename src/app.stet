@@ -58,10 +58,6 @@ pub fn App.starting(course: Course, number: Positive) -> App {
   app
 }
 
-pub fn App.working_on(seed: Int, number: Positive, take work: Attempt) -> App {
-  App { course: :seeded(seed), number, work }
-}
-
 pub fn App.next_puzzle(edit self) {
   claim if old @number < (old @course).last_number() {
     @has_turned_to(old @number + 1, old self)

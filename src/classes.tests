@@ -1,54 +1,10 @@
 // Plays a class's lessons and seeds by the keys, at 80 by 24 unless a test gives a size.
-import extra/term_ui as ui
-import ./app { App }
-import ./lesson { Lesson }
-import ./view
+import ./player { Player, down, flowing, left, right, up }
 
 const sample: Str = embed "../lessons/al-khwarizmi.txt"
 
-const up = "\x1b[A"
-const down = "\x1b[B"
-const right = "\x1b[C"
-
 const plain_opening = "Bring the equation to one of the six forms."
 const dividing_ten = "I divided ten into two parts, and their squares came to fifty-eight"
-
-type Pupil { app: App, session: ui.Session }
-
-fn Pupil.new(text: Str, number: Int = 1) -> Pupil {
-  Pupil {
-    app: App.starting(:taught(Frozen.of(Lesson(text))), number),
-    session: ui.Session.new((80, 24)),
-  }
-}
-
-fn Pupil.seeded(seed: Int, number: Int) -> Pupil {
-  Pupil { app: App(seed, number), session: ui.Session.new((80, 24)) }
-}
-
-// Returns the screen after these keys.
-fn Pupil.press(edit self, keys: Str) -> Text {
-  @session.send_keys(keys)
-  @session.render((edit provider) => with ui.View = edit provider { view.show(edit @app) }).text()
-}
-
-// Returns the screen at its new size.
-fn Pupil.resize(edit self, columns: Int, rows: Int) -> Text {
-  @session.resize((columns, rows))
-  @press("")
-}
-
-// Returns the last screen's words.
-fn Pupil.follow_hints(edit self) -> Text {
-  loop {
-    screen = flowing(@press("h"))
-    advice = screen.cut_text("Press ").1 else return screen
-    _ = @press(advice[..1])
-  }
-}
-
-// The screen's words, however they're wrapped or scrolled.
-fn flowing(screen: Str) -> Text { screen.replace("┃", "").words().list().join(" ") }
 
 // The rows of the left lane and of the right, without the pointer and the pictures.
 fn labels(screen: Str) -> List<List<Text>> {
@@ -60,7 +16,7 @@ fn labels(screen: Str) -> List<List<Text>> {
 }
 
 test "the sample ends in the six forms in turn, and then n does nothing" {
-  var pupil = Pupil(sample)
+  var player = Player.taught(sample)
   for at, (count, roots) in [
     ("2 moves", "eight"),
     ("1 move", "six"),
@@ -69,54 +25,54 @@ test "the sample ends in the six forms in turn, and then n does nothing" {
     ("3 moves", "three, or else seven"),
     ("1 move", "twenty-four"),
   ] {
-    if at > 0 { _ = pupil.press("n") }
-    screen = pupil.follow_hints()
+    if at > 0 { _ = player.press("n") }
+    screen = player.follow_hints()
     expect screen.contains("Form {at + 1}: ") and screen.contains("The root is {roots}.")
     expect screen.contains("({count}, the fewest possible)")
   }
 
-  last = pupil.press("")
+  last = player.press("")
   expect last.lines()[0].trim() == "Restore and Balance   Puzzle 6 of 6   6 of 6 forms reached"
-  expect pupil.press("n") == last
-  hinted = pupil.press("uh")
-  expect pupil.press("n") == hinted
+  expect player.press("n") == last
+  hinted = player.press("uh")
+  expect player.press("n") == hinted
 }
 
 test "the fifth problem's pair is shown, can't spare 58 dirhams, and comes back with an undo" {
-  var pupil = Pupil(sample, 5)
-  start = pupil.press("")
+  var player = Player.taught(sample, 5)
+  start = player.press("")
   expect labels(start) == [["┌ 100 dirhams", "├ 2 squares", "└ less 20 roots"], ["58 dirhams"]]
   expect flowing(start).contains(
     "One hundred dirhams and two squares together less twenty roots equal fifty-eight dirhams. {dividing_ten} ◇"
   )
   for keys in ["b", "{right}b"] {
-    expect pupil.press(keys).contains("That would leave an amount no larger than its shortfall.")
+    expect player.press(keys).contains("That would leave an amount no larger than its shortfall.")
   }
 
-  expect labels(pupil.press("\x1b[D{down}{down}r"))
+  expect labels(player.press("{left}{down}{down}r"))
     == [["100 dirhams", "2 squares"], ["58 dirhams", "20 roots"]]
-  expect labels(pupil.press("u")) == labels(start)
+  expect labels(player.press("u")) == labels(start)
 }
 
 test "a pair stays one while other moves are made" {
-  var pupil = Pupil("(100 dirhams and 2 squares) less 20 roots = 64 dirhams less 2 roots")
-  expect flowing(pupil.press("{right}{down}r")).contains(
+  var player = Player.taught("(100 dirhams and 2 squares) less 20 roots = 64 dirhams less 2 roots")
+  expect flowing(player.press("{right}{down}r")).contains(
     "One hundred dirhams and two squares together less twenty roots, and two roots equal sixty-four dirhams."
   )
-  expect labels(pupil.press("\x1b[D{down}s"))[0]
+  expect labels(player.press("{left}{down}s"))[0]
     == ["┌ 50 dirhams", "├ 1 square", "└ less 10 roots", "1 root"]
-  end = pupil.follow_hints()
+  end = player.follow_hints()
   expect end.contains("Form 5: ") and end.contains("The root is three, or else six.")
   expect end.contains("5 moves, the fewest possible")
 }
 
 test "balancing before restoring is one move, and is told like any other" {
-  var pupil = Pupil.seeded(1, 8)
+  var player = Player.seeded(1, 8)
   told = "You balanced the sides, taking seventeen dirhams from each."
-  screen = pupil.press("b")
+  screen = player.press("b")
   expect labels(screen) == [["1 square"], ["270 dirhams", "├ less 2 squares", "└ less 27 roots"]]
   expect screen.contains(told)
-  end = pupil.follow_hints()
+  end = player.follow_hints()
   expect end.contains("Form 4: ") and end.contains("The root is six.")
   expect end.contains("(4 moves, the fewest possible)")
   expect end.contains(
@@ -125,72 +81,74 @@ test "balancing before restoring is one move, and is told like any other" {
 }
 
 test "it can be taken back, and a shortfall itself still can't be balanced" {
-  var pupil = Pupil.seeded(2, 16)
-  expect labels(pupil.press("{right}b"))
+  var player = Player.seeded(2, 16)
+  expect labels(player.press("{right}b"))
     == [["11 1/4 dirhams", "└ less 2 1/2 roots"], ["3/4 square", "└ less 1 root"]]
-  undone = labels(pupil.press("u"))
+  undone = labels(player.press("u"))
   expect undone.map(lane => lane[0]) == ["3 squares", "3 3/4 squares"]
-  screen = pupil.press("{down}b")
+  screen = player.press("{down}b")
   expect labels(screen) == undone and screen.contains("A shortfall is something missing")
 }
 
 test "a pair stays one when it's balanced, with both roots" {
-  var pupil = Pupil("(100 dirhams and 2 squares) less 20 roots = 46 dirhams and 4 roots")
-  expect labels(pupil.press("b"))
+  var player = Player.taught("(100 dirhams and 2 squares) less 20 roots = 46 dirhams and 4 roots")
+  expect labels(player.press("b"))
     == [["┌ 54 dirhams", "├ 2 squares", "└ less 20 roots"], ["4 roots"]]
-  end = pupil.follow_hints()
+  end = player.follow_hints()
   expect end.contains("Form 5: ") and end.contains("The root is three, or else nine.")
   expect end.contains("(3 moves, the fewest possible)")
 }
 
 test "if a pair's second is used up its first is an ordinary amount, until that's undone" {
-  var pupil = Pupil("(30 dirhams and 1 square) less 2 roots = 1 square and 4 roots")
-  screen = pupil.press("{down}b")
+  var player = Player.taught("(30 dirhams and 1 square) less 2 roots = 1 square and 4 roots")
+  screen = player.press("{down}b")
   expect labels(screen) == [["30 dirhams", "└ less 2 roots"], ["4 roots"]]
   expect screen.contains("Thirty dirhams less two roots equal four roots.")
-  expect labels(pupil.press("u"))
+  expect labels(player.press("u"))
     == [["┌ 30 dirhams", "├ 1 square", "└ less 2 roots"], ["1 square", "4 roots"]]
 }
 
 test "if a pair's first is used up, its second keeps the shortfall" {
-  var pupil = Pupil("(1 square and 45 dirhams) less 2 roots = 3 squares less 3 roots")
-  expect labels(pupil.press("{right}b"))
+  var player = Player.taught("(1 square and 45 dirhams) less 2 roots = 3 squares less 3 roots")
+  expect labels(player.press("{right}b"))
     == [["45 dirhams", "└ less 2 roots"], ["2 squares", "└ less 3 roots"]]
-  end = pupil.follow_hints()
+  end = player.follow_hints()
   expect end.contains("Form 6: ") and end.contains("The root is five.")
   expect end.contains("(5 moves, the fewest possible)")
 }
 
 test "an early balancing may have to be done again" {
-  var pupil = Pupil("40 dirhams less 1 root and 2 roots less 4 dirhams = 6 dirhams and 6 roots")
-  expect flowing(pupil.press("b"))
+  var player =
+    Player.taught("40 dirhams less 1 root and 2 roots less 4 dirhams = 6 dirhams and 6 roots")
+  expect flowing(player.press("b"))
     .contains("Thirty-four dirhams less a root, and two roots less four dirhams equal six roots.")
-  end = pupil.follow_hints()
+  end = player.follow_hints()
   expect end.contains("Form 3: ") and end.contains("The root is six.")
   expect end.contains("(6 moves, but 5 would do)")
 }
 
 test "a balancing that would leave too little doesn't count, and is allowed after restoring" {
-  var pupil = Pupil("10 dirhams less 1 root and 3 roots = 9 dirhams and 1 square and 1/2 root")
-  start = pupil.press("")
-  screen = pupil.press("b")
+  var player =
+    Player.taught("10 dirhams less 1 root and 3 roots = 9 dirhams and 1 square and 1/2 root")
+  start = player.press("")
+  screen = player.press("b")
   expect labels(screen) == labels(start) and screen.contains("no larger than its shortfall.")
-  expect labels(pupil.press("{down}r{up}b"))
+  expect labels(player.press("{down}r{up}b"))
     == [["1 dirham", "3 roots"], ["1 square", "1 1/2 roots"]]
-  expect pupil.follow_hints().contains("(3 moves, the fewest possible)")
+  expect player.follow_hints().contains("(3 moves, the fewest possible)")
 }
 
 test "a balancing is weighed exactly at a root in the millions" {
-  var pupil = Pupil("1000 squares less 1000 roots = 999 999/1000 squares and 1000 roots")
-  expect labels(pupil.press("b")) == [["1/1000 square", "└ less 1000 roots"], ["1000 roots"]]
-  expect pupil.follow_hints().contains("The root is two million.")
+  var player = Player.taught("1000 squares less 1000 roots = 999 999/1000 squares and 1000 roots")
+  expect labels(player.press("b")) == [["1/1000 square", "└ less 1000 roots"], ["1000 roots"]]
+  expect player.follow_hints().contains("The root is two million.")
 }
 
 const first_example = "Page 8: his first example: 1 Square  and 20/2 root=39 DIRHAMS"
 
 test "a problem that's in a form opens finished, with its story just above the start" {
-  var pupil = Pupil(first_example)
-  screen = pupil.press(each("", "u", "hrbs", "np"))
+  var player = Player.taught(first_example)
+  screen = player.press(each("", "u", "hrbs", "np"))
   expect labels(screen) == [["1 square", "10 roots"], ["39 dirhams"]]
   expect ["Form 4: ", "The root is three.", "1 of 6 forms reached"].all(
     text => screen.contains(text)
@@ -200,11 +158,12 @@ test "a problem that's in a form opens finished, with its story just above the s
 }
 
 test "its form is marked when it's opened, and stays so" {
-  var pupil = Pupil("2 roots = 6 dirhams\n{first_example}\n3 roots = 6 dirhams", each(1, 3))
-  expect pupil.press("").contains("0 of 6 forms reached")
-  (there, back) = if pupil.app.number == 1 { ("n", "p") } else { ("p", "n") }
-  expect pupil.press(there).contains("1 of 6 forms reached")
-  screen = pupil.press(back)
+  var player =
+    Player.taught("2 roots = 6 dirhams\n{first_example}\n3 roots = 6 dirhams", each(1, 3))
+  expect player.press("").contains("0 of 6 forms reached")
+  (there, back) = if player.app.number == 1 { ("n", "p") } else { ("p", "n") }
+  expect player.press(there).contains("1 of 6 forms reached")
+  screen = player.press(back)
   expect screen.count("◆") == 1 and screen.contains("◆ 4 ")
 }
 
@@ -216,22 +175,22 @@ test "roots may be small fractions, or in the millions" {
     ),
     ("1000 squares less 1000 roots = 999 999/1000 squares and 1000 roots", "two million"),
   )
-  var pupil = Pupil(line)
-  end = pupil.follow_hints()
+  var player = Player.taught(line)
+  end = player.follow_hints()
   expect end.contains("The root is {roots}.") and end.contains("(3 moves, the fewest possible)")
 }
 
 test "with no story the opening line is the plain one, even in the first three" {
-  var pupil = Pupil(sample, each(1, 2, 3, 4, 6))
-  expect pupil.press("").contains(plain_opening)
-  expect pupil.follow_hints().contains("the fewest possible) At the start")
+  var player = Player.taught(sample, each(1, 2, 3, 4, 6))
+  expect player.press("").contains(plain_opening)
+  expect player.follow_hints().contains("the fewest possible) At the start")
 }
 
 test "a problem is found as it was left, under its own story" {
-  var pupil = Pupil(sample, 5)
-  before = pupil.press("{down}s{up}b")
-  expect not pupil.press(each("n", "p")).contains(dividing_ten)
-  screen = pupil.press(if pupil.app.number == 6 { "p" } else { "n" })
+  var player = Player.taught(sample, 5)
+  before = player.press("{down}s{up}b")
+  expect not player.press(each("n", "p")).contains(dividing_ten)
+  screen = player.press(if player.app.number == 6 { "p" } else { "n" })
   expect screen.lines()[..12] == before.lines()[..12] and screen.contains(dividing_ten)
 }
 
@@ -246,8 +205,8 @@ test "every term and the longest story are shown, and the sentence gives way" {
     story.add(if at % (length + 1) == 0 { space } else { letter })
   }
 
-  var pupil = Pupil("{story}: {crowded}")
-  screen = pupil.press("")
+  var player = Player.taught("{story}: {crowded}")
+  screen = player.press("")
   expect labels(screen).map(lane => lane.size) == [6, 6]
   expect screen.lines()[2..10].all(line => not line.contains("…"))
   expect screen.count(letter) == story.count(letter)
@@ -256,11 +215,11 @@ test "every term and the longest story are shown, and the sentence gives way" {
 }
 
 test "the longest label that a scaling can make is whole" {
-  var pupil = Pupil("500 squares less 999 999/1000 dirhams = 500 roots and 1/1000 dirham")
-  if each(false, true) { pupil.session.resize((72, 24)) }
-  expect labels(pupil.press("s"))
+  var player = Player.taught("500 squares less 999 999/1000 dirhams = 500 roots and 1/1000 dirham")
+  if each(false, true) { player.session.resize((72, 24)) }
+  expect labels(player.press("s"))
     == [["1 square", "└ less 1 499999/500000 dirhams"], ["1 root", "1/500000 dirham"]]
-  expect pupil.follow_hints().contains("The root is two.")
+  expect player.follow_hints().contains("The root is two.")
 }
 
 const taller = "Make the window taller."
@@ -276,90 +235,90 @@ const nineteenth_terms: List<Text> = [
 ]
 
 test "a window that's too short says so, and no move is made in it" {
-  var pupil = Pupil.seeded(1, 19)
-  short = pupil.resize(60, 10)
+  var player = Player.seeded(1, 19)
+  short = player.resize((60, 10))
   expect short.contains(taller) and not short.contains("│")
-  expect pupil.press("{right}{down}{down}rh") == short
-  expect pupil.resize(60, 13).contains(taller)
+  expect player.press("{right}{down}{down}rh") == short
+  expect player.resize((60, 13)).contains(taller)
 
-  start = pupil.resize(60, 14)
+  start = player.resize((60, 14))
   expect labels(start)[0] == nineteenth_terms and start.lines()[2].contains("▸3 squares")
   expect not start.contains(taller)
 
-  _ = pupil.press("hr")
-  _ = pupil.resize(60, 10)
-  _ = pupil.press("u")
-  expect pupil.resize(80, 24).contains("You restored") and pupil.app.work.steps.size == 1
+  _ = player.press("hr")
+  _ = player.resize((60, 10))
+  _ = player.press("u")
+  expect player.resize((80, 24)).contains("You restored") and player.app.work.steps.size == 1
 }
 
 test "n, p, the help and quitting still work in it" {
-  var pupil = Pupil.seeded(1, 19)
-  short = pupil.resize(60, 10)
-  expect pupil.press("n").contains("Puzzle 20 ") and pupil.press("p") == short
-  help = pupil.press("?")
-  expect help.contains("In Baghdad") and pupil.press(down) != help
-  expect pupil.press("?") == short and short.contains(taller)
-  _ = pupil.press("q")
-  expect pupil.session.has_quit()
+  var player = Player.seeded(1, 19)
+  short = player.resize((60, 10))
+  expect player.press("n").contains("Puzzle 20 ") and player.press("p") == short
+  help = player.press("?")
+  expect help.contains("In Baghdad") and player.press(down) != help
+  expect player.press("?") == short and short.contains(taller)
+  _ = player.press("q")
+  expect player.session.has_quit()
 }
 
 test "a finished puzzle says so too, and comes back with its account where it was" {
-  var pupil = Pupil(sample, 5)
-  _ = pupil.follow_hints()
-  before = pupil.press(down.repeat(2))
+  var player = Player.taught(sample, 5)
+  _ = player.follow_hints()
+  before = player.press(down.repeat(2))
   expect not before.contains("Your steps")
-  short = pupil.resize(each(60, 80), each(1, 2, 6))
+  short = player.resize((each(60, 80), each(1, 2, 6)))
   expect short.contains(taller) and not short.contains("│") and not short.contains("The root")
-  expect pupil.press(each("", "u", up, down, "\x1b[5~", "\x1b[6~", "\x1b[H", "\x1b[F")) == short
-  expect pupil.resize(80, 24) == before and pupil.press(up.repeat(2)).contains("Your steps")
+  expect player.press(each("", "u", up, down, "\x1b[5~", "\x1b[6~", "\x1b[H", "\x1b[F")) == short
+  expect player.resize((80, 24)) == before and player.press(up.repeat(2)).contains("Your steps")
 }
 
 test "on a short screen, a refusal and a hint are shown whole" {
-  var pupil = Pupil.seeded(1, 19)
-  _ = pupil.resize(60, each(15, 14))
+  var player = Player.seeded(1, 19)
+  _ = player.resize((60, each(15, 14)))
   for (key, said) in [
     ("r", "Only a shortfall can be restored. Look for one that says \"less\"."),
     ("h", "Hint: this shortfall diminishes the amount above it. Press r to restore it."),
     ("u", "There's no step to take back."),
   ] {
-    screen = pupil.press(key)
+    screen = player.press(key)
     expect labels(screen)[0] == nineteenth_terms and flowing(screen).contains(said)
   }
 }
 
 test "so is each hint of the fifth problem, and then its roots" {
-  var pupil = Pupil("(100 dirhams and 2 squares) less 20 roots = 58 dirhams")
-  _ = pupil.resize(60, 12)
+  var player = Player.taught("(100 dirhams and 2 squares) less 20 roots = 58 dirhams")
+  _ = player.resize((60, 12))
   for (key, hint) in [
     ("r", "Hint: this shortfall diminishes the amount above it. Press r to restore it."),
     ("b", "Hint: both sides have some of these. Press b to balance them."),
     ("s", "Hint: there should be just one of these. Press s to scale."),
   ] {
-    expect flowing(pupil.press("h")).contains(hint)
-    _ = pupil.press(key)
+    expect flowing(player.press("h")).contains(hint)
+    _ = player.press(key)
   }
 
-  expect flowing(pupil.press("")).contains("The root is three, or else seven.")
+  expect flowing(player.press("")).contains("The root is three, or else seven.")
 }
 
 const nothing_to_scale = "Nothing can be scaled now. Restore or balance first."
 
 test "if nothing can be scaled, s says so" {
   (start, keys) = each(
-    (Pupil("40 dirhams less 1 square = 3 roots").app, "{right}s"),
-    (Pupil.seeded(1, 1).app, "{right}s"),
-    (Pupil("10 dirhams less 1 root = 4 dirhams").app, "s"),
+    (Player.taught("40 dirhams less 1 square = 3 roots").app, "{right}s"),
+    (Player.seeded(1, 1).app, "{right}s"),
+    (Player.taught("10 dirhams less 1 root = 4 dirhams").app, "s"),
   )
-  var pupil = Pupil { app: start, session: ui.Session.new((80, 24)) }
-  expect pupil.press(keys).contains(nothing_to_scale) and pupil.app.work.steps.is_empty()
+  var player = Player(start)
+  expect player.press(keys).contains(nothing_to_scale) and player.app.work.steps.is_empty()
 }
 
 test "the other refusals of s keep their words" {
-  var pupil = Pupil("2 squares = 8 dirhams")
-  expect pupil.press("{right}s")
+  var player = Player.taught("2 squares = 8 dirhams")
+  expect player.press("{right}s")
     .contains("Scale the squares. Only when there are none do you scale the roots.")
-  pupil = Pupil.seeded(1, 1)
-  expect pupil.press("s").contains("That's a single one already.")
-  pupil = Pupil("40 dirhams less 1 square = 3 roots")
-  expect pupil.press("{down}s").contains("A shortfall is something missing")
+  player = Player.seeded(1, 1)
+  expect player.press("s").contains("That's a single one already.")
+  player = Player.taught("40 dirhams less 1 square = 3 roots")
+  expect player.press("{down}s").contains("A shortfall is something missing")
 }

@@ -1,55 +1,37 @@
 // Plays whole games by the keys, and checks what's on the screen with a student's own arithmetic.
 import random
-import extra/term_ui as ui
 import ./app { App }
 import ./drafts { Draft }
 import ./equation { Kind, Side }
-import ./lesson { Lesson }
+import ./player { Key, Keys, Player, flowing, typed }
 import ./reading {
   Ratio, Row, count_in, ratio, read_equation, read_kind, read_number, read_quantity, rows_of,
 }
-import ./view
 
 // Tall enough for the whole account.
 const screen_size = (80, 100)
 
-type Key = up | down | left | right | restore | balance | scale | undo | hint
-type Keys = List<Key> where it.size <= 20
-
-table typed(key: Key) -> Str {
-  :up      => "\x1b[A"
-  :down    => "\x1b[B"
-  :left    => "\x1b[D"
-  :right   => "\x1b[C"
-  :restore => "r"
-  :balance => "b"
-  :scale   => "s"
-  :undo    => "u"
-  :hint    => "h"
-}
-
-// A move that the student saw happen: the lanes before it, and the term that was pointed at.
+// A move that the referee saw happen: the lanes before it, and the term that was pointed at.
 data Noted { key: Key, before: List<Row>, chosen: Row }
 
-type Student { app: App, session: ui.Session, screen: Text = "", notes: List<Noted> = [] }
+// Checks each screen that a player sees, and notes the moves.
+type Referee { player: Player, screen: Text = "", notes: List<Noted> = [] }
 
-fn Student.look(edit self) {
-  @screen =
-    @session.render((edit provider) => with ui.View = edit provider { view.show(edit @app) }).text()
+fn Referee.check_screen(edit self, take screen: Text) {
+  @screen = screen
   rows = read_lanes(@screen).0
-  expect rows == rows_of(@app.work.current())
+  expect rows == rows_of(@player.app.work.current())
   if not @is_finished() {
     sentence = between(flowing(@screen), "╯ ╰", ".").cut_text("╯ ").1 else panic("no sentence")
     expect read_equation(sentence.lower_ascii()) == rows
   }
 }
 
-fn Student.is_finished(self) -> Bool { @screen.contains("Your steps") }
+fn Referee.is_finished(self) -> Bool { @screen.contains("Your steps") }
 
-fn Student.press(edit self, key: Key) {
+fn Referee.watch(edit self, key: Key) {
   (before, chosen) = read_lanes(@screen)
-  @session.send_keys(typed(key))
-  @look()
+  @check_screen(@player.press(typed(key)))
   if key is :undo {
     expect read_lanes(@screen).0 == (@notes.pop()?.before else before)
   } else if read_lanes(@screen).0 != before {
@@ -57,17 +39,15 @@ fn Student.press(edit self, key: Key) {
   }
 }
 
-fn Student.follow_hints(edit self) {
+fn Referee.watch_hints(edit self) {
   while not @is_finished() {
-    @press(:hint)
+    @watch(:hint)
     letter = between(flowing(@screen), "Press ", " to")
     count = @notes.size
-    @press(Key.all.first_where(key => typed(key) == letter) else panic("{letter} isn't a key"))
+    @watch(Key.all.first_where(key => typed(key) == letter) else panic("{letter} isn't a key"))
     expect @notes.size == count + 1
   }
 }
-
-fn flowing(screen: Str) -> Text { screen.words().list().join(" ") }
 
 fn between(text: Str, opening: Str, closing: Str) -> Text {
   (_, some(rest)) = text.cut_text(opening) else panic("there's no {opening} in {text}")
@@ -229,15 +209,15 @@ fn check_game(seed: Int, number: Int, keys: [Key]) {
 
 // Presses these keys, follows the hints to the end, and checks the last page.
 fn check_play(game: App, keys: [Key], true_roots: [Ratio]) {
-  var student = Student { app: game, session: ui.Session.new(screen_size) }
-  student.look()
-  for key in keys { student.press(key) }
-  student.follow_hints()
+  var referee = Referee { player: Player(game, screen_size) }
+  referee.check_screen(referee.player.press(""))
+  for key in keys { referee.watch(key) }
+  referee.watch_hints()
 
-  (text, last) = (flowing(student.screen), read_lanes(student.screen).0)
+  (text, last) = (flowing(referee.screen), read_lanes(referee.screen).0)
   roots = between(text, "The root is ", ".").split_text(", or else ").map(root => read_number(root))
   expect roots == true_roots
-  check_account(text, student.notes, last)
+  check_account(text, referee.notes, last)
   check_recipe(text, read_form(text, last), last, roots)
 }
 
@@ -260,8 +240,8 @@ fn draw_problem(seed: Int, has_pair: Bool) -> (Draft, App) {
   loop {
     draft = Draft(edit rng)
     if draft.rows().any(row => row.is_paired) != has_pair { continue }
-    game = App.starting(:taught(Frozen.of(Lesson(draft.line()) catch _ { continue })), 1)
-    if game.work.finish() is none { return (draft, game) }
+    player = Player.taught(draft.line()) catch _ { continue }
+    if player.app.work.finish() is none { return (draft, player.app) }
   }
 }
 
@@ -285,51 +265,42 @@ test "every term and the cursor are shown, on any screen that has the rows for t
   spare_rows: u8,
   keys: Keys,
 ) {
-  var game = App(seed, number % 30 + 1), session = ui.Session.new(screen_size)
+  var player = Player.seeded(seed, number % 30 + 1, screen_size)
   columns = 32 + width % 64
   for key in [Key.hint] + keys {
-    session.send_keys(typed(key))
-    _ = session.render((edit provider) => with ui.View = edit provider { view.show(edit game) })
-    terms = rows_of(game.work.current())
-    session.resize((columns, rows_for_puzzle(terms, columns) + spare_rows % 16))
-    frame = session.render((edit provider) => with ui.View = edit provider { view.show(edit game) })
+    _ = player.press(typed(key))
+    terms = rows_of(player.app.work.current())
+    screen = player.resize((columns, rows_for_puzzle(terms, columns) + spare_rows % 16))
 
     // Lanes that are one above the other are read as one.
-    (shown, chosen) = read_lanes(frame.text())
+    (shown, chosen) = read_lanes(screen)
     expect shown.map(row => Row { ..row, side: :left })
       == terms.map(row => Row { ..row, side: :left })
-    expect (chosen is none) == (game.work.finish() is not none)
+    expect (chosen is none) == (player.app.work.finish() is not none)
   }
-}
-
-// Returns the screen after a change of size and then these keys, with no frame between them.
-fn Student.screen_at(edit self, size: (Int, Int), keys: Str = "") -> Text {
-  @session.resize(size)
-  @session.send_keys(keys)
-  @session.render((edit provider) => with ui.View = edit provider { view.show(edit @app) }).text()
 }
 
 // Each key is pressed at a height that's near what the lanes need. A hint brings a burst of moves.
 fn check_heights(take game: App, columns: Int, presses: [(Key, u8)]) {
-  var student = Student { app: game, session: ui.Session.new(screen_size) }
+  var player = Player(game, screen_size)
   for (key, height) in presses {
-    roomy = student.screen_at((80, 24))
-    before = student.app
+    roomy = player.resize((80, 24))
+    before = player.app
     terms = rows_of(before.work.current())
     needed = rows_for_puzzle(terms, columns)
     size = (columns, max(needed + 2 - height % 9, 1))
-    var watcher = Student { app: before, session: ui.Session.new(size) }
-    screen = watcher.screen_at(size)
+    var watcher = Player(before, size)
+    screen = watcher.resize(size)
     shown = read_lanes(screen).0
-    _ = student.screen_at(size, if key is :hint { "hrhbhs" } else { typed(key) })
+    _ = player.resize(size, if key is :hint { "hrhbhs" } else { typed(key) })
 
     // No move is made while a term is hidden.
-    if student.app.work != before.work { expect shown.size == terms.size }
+    if player.app.work != before.work { expect shown.size == terms.size }
 
     expect screen.contains("Make the window taller.") == (size.1 < needed)
     if size.1 < needed {
-      expect shown.is_empty() and student.screen_at((80, 24)) == roomy
-      expect student.app.work == before.work and student.app.cursor == before.cursor
+      expect shown.is_empty() and player.resize((80, 24)) == roomy
+      expect player.app.work == before.work and player.app.cursor == before.cursor
     }
   }
 }
@@ -415,13 +386,12 @@ fn check_pictures(pages: [List<Drawn>]) {
 }
 
 fn check_pictures_of_game(take start: App, columns: Int, keys: [Key]) {
-  var game = start, session = ui.Session.new((columns, 24)), pages = List<List<Drawn>>()
+  var player = Player(start, (columns, 24)), pages = List<List<Drawn>>()
   for key in [Key.left] + keys {
-    session.send_keys(typed(key))
-    frame = session.render((edit provider) => with ui.View = edit provider { view.show(edit game) })
-    pages.truncate(game.work.steps.size)
-    pages.push(read_pictures(frame.text()))
-    expect pages[pages.size - 1].size == rows_of(game.work.current()).size
+    screen = player.press(typed(key))
+    pages.truncate(player.app.work.steps.size)
+    pages.push(read_pictures(screen))
+    expect pages[pages.size - 1].size == rows_of(player.app.work.current()).size
     check_pictures(pages)
   }
 }

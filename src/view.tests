@@ -1,39 +1,16 @@
-// A Session runs the view with no terminal.
-import ./attempt { Attempt }
 import ./equation { Side }
-import ./notation { parse, write }
-
-const up = "\x1b[A"
-const down = "\x1b[B"
-const right = "\x1b[C"
-const left = "\x1b[D"
+import ./notation { write }
+import ./player { Player, down, flowing, left, right, up }
 
 const dividing_ten = "100 - 20x + 2xx = 58"
 
-type Player { app: App, session: ui.Session }
-
-fn Player.new(text: Str, size: (Int, Int) = (80, 24), over: Int = 1) -> Player {
-  Player { app: App.working_on(1, 7, Attempt(parse(text, over))), session: ui.Session.new(size) }
-}
-
-// In the class whose seed is 4821.
-fn Player.at(number: Int, size: (Int, Int) = (80, 24)) -> Player {
-  Player { app: App(4821, number), session: ui.Session.new(size) }
-}
-
-// Returns the screen after these keys.
-fn Player.press(edit self, keys: Str) -> Text {
-  @session.send_keys(keys)
-  @session.render((edit provider) => with ui.View = edit provider { show(edit @app) }).text()
-}
-
 fn screen_after(text: Str, keys: Str, over: Int = 1) -> Text {
-  var player = Player(text, over: over)
+  var player = Player.given(text, over: over)
   player.press(keys)
 }
 
 fn equation_after(text: Str, keys: Str) -> Text {
-  var player = Player(text)
+  var player = Player.given(text)
   _ = player.press(keys)
   write(player.app.work.current())
 }
@@ -75,7 +52,7 @@ fn picture_of(screen: Str, label: Str) -> Text {
 }
 
 test "a large amount is drawn to a smaller scale, and dividing it by two halves its picture" {
-  var player = Player.at(3)
+  var player = Player.seeded(4821, 3)
   start = player.press("")
   expect picture_of(start, "32 roots") == "‖‖‖‖‖‖‖‖ ×2" and picture_of(start, "2 squares") == "■■"
   expect picture_of(start, "126 dirhams") == "⣿⣿⣿⣿⣿⣿⣿⣷ ×2"
@@ -87,7 +64,7 @@ test "a large amount is drawn to a smaller scale, and dividing it by two halves 
 }
 
 test "a kind has one scale for both lanes, and for its shortfalls" {
-  var player = Player.at(7)
+  var player = Player.seeded(4821, 7)
   start = player.press("")
   expect picture_of(start, "279 dirhams") == "⣿⣿⣿⣿⣿⣿⣷· ×5"
   expect picture_of(start, "less 27 dirhams") == "⣇· ×5"
@@ -96,7 +73,7 @@ test "a kind has one scale for both lanes, and for its shortfalls" {
 }
 
 test "a scale outlasts the amount that called for it, until that step is undone" {
-  var player = Player("112 + xx = 9x - 8 + 100")
+  var player = Player.given("112 + xx = 9x - 8 + 100")
   expect picture_of(player.press(""), "112 dirhams") == "⣿".repeat(14)
   expect picture_of(player.press("hr"), "120 dirhams") == "⣿⣿⣿⣿⣿⣿⣿⡇ ×2"
   expect picture_of(player.press("hb"), "20 dirhams") == "⣿⡄ ×2"
@@ -104,26 +81,24 @@ test "a scale outlasts the amount that called for it, until that step is undone"
 }
 
 test "the scale follows the screen's width" {
-  var player = Player.at(3, (100, 30))
+  var player = Player.seeded(4821, 3, (100, 30))
   wide = player.press("")
   expect picture_of(wide, "32 roots") == "‖".repeat(16) and not wide.contains("×")
   expect picture_of(wide, "126 dirhams") == "⣿".repeat(15) + "⣧"
-  player.session.resize((80, 30))
-  narrowed = player.press("")
+  narrowed = player.resize((80, 30))
   expect ["32 roots", "2 squares", "126 dirhams"].map(label => picture_of(narrowed, label))
     == ["‖‖‖‖‖‖‖‖ ×2", "■■", "⣿⣿⣿⣿⣿⣿⣿⣷ ×2"]
-  player.session.resize((100, 30))
-  expect player.press("") == wide
+  expect player.resize((100, 30)) == wide
 }
 
 test "where no scale fits there are no pictures, and no row ends in an ellipsis" {
-  var player = Player.at(3, (each(16..=26), 24))
+  var player = Player.seeded(4821, 3, (each(16..=26), 24))
   rows = player.press("").lines().filter_map(line => line.split_text("│").get(1))
   expect rows.map(row => flowing(row)) == ["▸32 roots", "2 squares", "126 dirhams"]
 }
 
 test "a short screen's ellipsis never lands on a picture that fills its row" {
-  var player = Player("2xx + 84 = 112 + 10x", (each(39, 80), each(1..=24)))
+  var player = Player.given("2xx + 84 = 112 + 10x", (each(39, 80), each(1..=24)))
   for keys in ["", "hbhs"] {
     rows = player.press(keys).lines().filter(line => line.contains("│"))
     expect rows.all(row => not row.contains("…"))
@@ -131,14 +106,14 @@ test "a short screen's ellipsis never lands on a picture that fills its row" {
 }
 
 test "one kind's pictures may be left out while another's are drawn" {
-  var player = Player.at(3, (27, 24))
+  var player = Player.seeded(4821, 3, (27, 24))
   screen = player.press("")
   expect ["32 roots", "2 squares", "126 dirhams"].map(label => picture_of(screen, label))
     == ["", "■■", ""]
 }
 
 test "a narrow screen has one lane above the other" {
-  var player = Player(dividing_ten, (40, 24))
+  var player = Player.given(dividing_ten, (40, 24))
   screen = player.press("")
   expect ["100 dirhams", "└ less 20 roots", "2 squares", "58 dirhams"].all(
     term => screen.contains(term)
@@ -185,7 +160,7 @@ test "letter keys work in either case" {
 }
 
 test "on a small screen, the reason for a refusal is still whole" {
-  var player = Player("3 - xx + xx - x + 3x = xx - x + 4x", (44, 24))
+  var player = Player.given("3 - xx + xx - x + 3x = xx - x + 4x", (44, 24))
   expect flowing(player.press("r")).contains(refusal_text(:not_a_shortfall))
 }
 
@@ -241,20 +216,19 @@ test "on any screen, a hint, a refusal or the roots have first call on the rows 
       "The root is three hundred seventeen thousand seven hundred thirteen and a third.",
     ),
   )
-  var player = Player(text)
+  var player = Player.given(text)
   _ = player.press(keys)
   for columns in 26..=82 {
     least = 1 + lanes.height(player.app.work.current(), columns) + 2
     for rows in least..least + 7 {
-      player.session.resize((columns, rows))
-      check_comes_first(said, player.press(""), (columns, rows))
+      check_comes_first(said, player.resize((columns, rows)), (columns, rows))
     }
   }
 }
 
 test "a short or a narrow screen still shows the last term of each lane" {
   size = each((80, 14), (40, 24))
-  var player = Player { app: App(4821, 13), session: ui.Session.new(size) }
+  var player = Player.seeded(4821, 13, size)
   screen = player.press("h{down}{down}")
   expect screen.contains("▸└ less 1 root") and screen.contains("3 2/3 roots")
 }
@@ -289,15 +263,12 @@ test "a hint or a refusal goes when the player points at another term" {
 
 test "a hint stays if the cursor does, and so do the first puzzle's directions" {
   expect screen_after("2xx = 18", "h{up}{down}{left}").contains("Press s to scale.")
-  var player = Player { app: App(4821, 1), session: ui.Session.new((80, 24)) }
+  var player = Player.seeded(4821, 1)
   expect flowing(player.press(each(right, "r{right}"))).contains(opening_text(1))
 }
 
-// The screen's words, however they're wrapped.
-fn flowing(screen: Str) -> Text { screen.words().list().join(" ") }
-
 test "the finish shows the solution, and the player's steps in the order that they were taken" {
-  var player = Player(dividing_ten, (80, 40))
+  var player = Player.given(dividing_ten, (80, 40))
   screen = flowing(player.press("{down}{down}s{up}r{up}b"))
   expect screen.contains(
     "Form 5: squares and numbers equal roots. The root is three, or else seven."
@@ -329,7 +300,7 @@ test "a roundabout way is told that there's a shorter one" {
 }
 
 test "a long account scrolls, and the answer stays" {
-  var player = Player(dividing_ten)
+  var player = Player.given(dividing_ten)
   expect not player.press("hrhbhs").contains("Or add it to them: seven.")
   screen = player.press(down.repeat(20))
   expect screen.contains("Or add it to them: seven.")
@@ -348,22 +319,22 @@ test "the forms are listed, and one that's been reached stays marked" {
 }
 
 test "a screen that's a row too short for the forms has them in the help" {
-  var player = Player("2xx = 18", (80, 23))
+  var player = Player.given("2xx = 18", (80, 23))
   pages = player.press("") + player.press("?") + player.press(down.repeat(40))
   expect pages.contains("5 squares and numbers equal roots")
 }
 
 test "all six forms can be read before a move is made, on any screen" {
   size = (each(32, 40, 65, 79, 80, 120), each(8, 14, 23, 24, 50))
-  var player = Player("2xx = 18", size)
+  var player = Player.given("2xx = 18", size)
   var seen = player.press("") + player.press("?")
   for _ in 0..80 { seen.add(player.press(down)) }
-  text = flowing(seen.replace("┃", ""))
+  text = flowing(seen)
   expect Form.all.all(form => text.contains("{form.number()} {form.title}"))
 }
 
 test "a round marks all six forms, and neither an undo nor a new puzzle unmarks one" {
-  var player = Player { app: App(4821, 1), session: ui.Session.new((80, 24)) }
+  var player = Player.seeded(4821, 1)
   for count in 1..=6 {
     _ = player.press("hrhbhs".repeat(2))
     expect player.press("u").contains("{count} of 6 forms reached")
@@ -372,25 +343,25 @@ test "a round marks all six forms, and neither an undo nor a new puzzle unmarks 
 }
 
 test "help opens and closes, and no move is made behind it" {
-  var player = Player("2xx = 18")
+  var player = Player.given("2xx = 18")
   expect player.press("?sn").contains("Restore (al-jabr)")
   expect player.press(each("?", "\x1b")).contains("▸2 squares")
 }
 
 test "the help says when an amount with a shortfall can be balanced" {
-  var player = Player("2xx = 18", (80, 50))
+  var player = Player.given("2xx = 18", (80, 50))
   expect flowing(player.press("?")).contains(
     "You needn't restore first: any shortfalls stay under what's left, so long as that's still larger"
   )
 }
 
 test "the help says what a picture's scale means" {
-  expect flowing(screen_after("2xx = 18", "?").replace("┃", ""))
+  expect flowing(screen_after("2xx = 18", "?"))
     .contains("If a picture ends in ×5, each of its marks stands for five")
 }
 
 test "on a screen of 80 by 24, no words are cut off at any step" {
-  var player = Player { app: App(each(0..5), each(1..=30)), session: ui.Session.new((80, 24)) }
+  var player = Player.seeded(each(0..5), each(1..=30))
   while moves.suggest(player.app.work.current()) is some(move) {
     for keys in ["", "h"] {
       screen = flowing(player.press(keys))
@@ -403,7 +374,7 @@ test "on a screen of 80 by 24, no words are cut off at any step" {
 }
 
 test "nor is a long sentence, after an early scaling" {
-  var player = Player { app: App(3, 20), session: ui.Session.new((80, 24)) }
+  var player = Player.seeded(3, 20)
   expect flowing(player.press("{right}s")).contains("and four and four elevenths dirhams.")
 }
 
@@ -457,7 +428,7 @@ test "nor is any sentence or deed, after any order of moves" {
   while waiting.pop() is some(game) {
     for next in after_each_move(game) {
       if next.work.finish() is not none { continue }
-      var player = Player { app: next, session: ui.Session.new((80, 24)) }
+      var player = Player(next)
       screen = flowing(player.press(""))
       expect screen.contains(words.sentence(words.of_equation(next.work.current())))
       expect screen.contains(notice_text(next))
@@ -476,13 +447,13 @@ test "n and p go through the puzzles, and stop at the ends" {
 
 test "n and p keep the class's seed" {
   (keys, number) = each(("n", 8), ("p", 6), ("nnp", 8), ("hrnpu", 7))
-  var player = Player { app: App(4821, 7), session: ui.Session.new((80, 24)) }
+  var player = Player.seeded(4821, 7)
   expect player.press(keys).contains("seed 4821")
   expect player.app.work == App(4821, number).work
 }
 
 test "a puzzle is found as it was left, and its steps can be taken back" {
-  var player = Player.at(7)
+  var player = Player.seeded(4821, 7)
   before = player.press("{down}r")
   screen = player.press(each("np", "pn", "nnpppn", "nhrp"))
   expect write(player.app.work.current()) == "279 + 3xx = 5xx - 27 + 16x"
@@ -495,7 +466,7 @@ test "a puzzle is found as it was left, and its steps can be taken back" {
 }
 
 test "a finished puzzle shows its account again" {
-  var player = Player.at(1)
+  var player = Player.seeded(4821, 1)
   _ = player.press("{right}{down}rnb")
   (first, second, third) = (player.press("p"), player.press("n"), player.press("n"))
   expect ["(1 move,", "1.  You restored", "The root is nine."].all(text => first.contains(text))
@@ -505,7 +476,7 @@ test "a finished puzzle shows its account again" {
 }
 
 test "an account is shown from its top, however far it or another was scrolled" {
-  var player = Player.at(7, (80, 14))
+  var player = Player.seeded(4821, 7, (80, 14))
   _ = player.press("{"hrhbhs".repeat(2)}n")
   eighth = player.press("hrhbhs".repeat(2))
   expect eighth.contains("Your steps") and not player.press(down.repeat(3)).contains("Your steps")
@@ -516,7 +487,7 @@ test "an account is shown from its top, however far it or another was scrolled" 
 }
 
 test "coming back finds the cursor where it was, but no hint or refusal" {
-  var player = Player.at(7)
+  var player = Player.seeded(4821, 7)
   screen = player.press(each("hpn", "{down}bpn"))
   expect screen.contains("▸└ less 16 roots")
   expect not screen.contains("Hint") and not screen.contains("Restore it first")
@@ -524,24 +495,21 @@ test "coming back finds the cursor where it was, but no hint or refusal" {
 }
 
 test "coming back to one of the first puzzles finds its own directions" {
-  var player = Player.at(3)
+  var player = Player.seeded(4821, 3)
   expect flowing(player.press("hnp")).contains(opening_text(3))
 }
 
 // The model is a game for each puzzle, which gets that puzzle's keys and is never left.
 test "each puzzle plays as if it were the only one" (seed: u8, first: u8, choices: List<u8>) {
   var number = first % 24 + 1, alone = Map<Int, Player>()
-  var player = Player { app: App(seed, number), session: ui.Session.new((80, 24)) }
+  var player = Player.seeded(seed, number)
   choosable = ["n", "p", "n", "p", up, down, left, right, "r", "b", "s", "u", "hr", "hb", "hs"]
   for choice in choices.first_items(40) {
     keys = choosable[choice % choosable.size]
     _ = player.press(keys)
     if keys == "n" { number += 1 }
     if keys == "p" and number > 1 { number -= 1 }
-    edit model = alone.get_or_insert_by(number, () => Player {
-      app: App(seed, number),
-      session: ui.Session.new((80, 24)),
-    })
+    edit model = alone.get_or_insert_by(number, () => Player.seeded(seed, number))
 
     if keys != "n" and keys != "p" { _ = model.press(keys) }
     expect player.app.number == number
@@ -556,7 +524,7 @@ test "the cursor is on a term after any keys, on any screen" (
   rows: u8,
   choices: List<u8>,
 ) {
-  var player = Player { app: App(seed, Int(number) + 1), session: ui.Session.new((columns, rows)) }
+  var player = Player.seeded(seed, Int(number) + 1, (columns, rows))
   choosable = [up, down, left, right, "r", "b", "s", "u", "hr", "hb", "hs", "n", "p", "?"]
   for choice in choices.first_items(40) {
     _ = player.press(choosable[choice % choosable.size])
