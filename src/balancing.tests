@@ -5,7 +5,7 @@ import ./drafts { Draft }
 import ./equation { Equation, Kind }
 import ./forms
 import ./lesson { Lesson }
-import ./moves { Action, Move }
+import ./moves { Move, after_move, next_equations }
 import ./notation { write }
 import ./puzzles
 import ./reading { Ratio, Row, ratio, rows_of }
@@ -60,22 +60,12 @@ fn balanced(rows: [Row], kind: Kind, roots: [Ratio]) -> List<Row>? {
   after
 }
 
-fn after_move(sides: Equation, move: Move) -> Equation? {
-  step = moves.make(sides, move) catch _ { return none }
-  step.after
-}
-
 fn check_balancings(sides: Equation, roots: [Ratio]) {
   rows = rows_of(sides)
   for at, place in sides.all_places() {
     expect after_move(sides, Move { action: :balance, place }).map(after => rows_of(after))
       == if rows[at].is_shortfall { none } else { balanced(rows, rows[at].kind, roots) }
   }
-}
-
-fn next_equations(sides: Equation) -> List<Equation> {
-  Action.all.flat_map(action => sides.all_places()
-    .filter_map(place => after_move(sides, Move { action, place })))
 }
 
 // The count is the true distance if it's 0 at each finish, and elsewhere one more than the least

@@ -8,6 +8,18 @@ fn step(sides: Equation, action: Action, at: Size) -> Step {
 
 fn after(text: Str, action: Action, at: Size) -> Text { write(step(parse(text), action, at).after) }
 
+// It's none if the move is refused.
+pub fn after_move(sides: Equation, move: Move) -> Equation? {
+  made = make(sides, move) catch _ { return none }
+  made.after
+}
+
+// What each move that's allowed leads to, for the tests that try every order of moves.
+pub fn next_equations(sides: Equation) -> List<Equation> {
+  Action.all.flat_map(action => sides.all_places()
+    .filter_map(place => after_move(sides, Move { action, place })))
+}
+
 test "restoring adds the shortfall to both sides" {
   expect after("100 - 20x + 2xx = 58", :restore, 1) == "100 + 2xx = 58 + 20x"
   expect after("xx = 40x - 4xx", :restore, 2) == "5xx = 40x"

@@ -1,5 +1,5 @@
 import ./forms
-import ./moves { Action, Move }
+import ./moves { Action, next_equations }
 import ./notation { write }
 import ./solution
 
@@ -39,18 +39,6 @@ fn check_sound(sides: Equation, roots: [Fraction]) {
     kinds = sides.lane(side).piles.map(pile => pile.term.kind)
     expect not kinds.is_empty() and Set.of(kinds).size == kinds.size
   }
-}
-
-fn next_equations(sides: Equation) -> List<Equation> {
-  var found = List<Equation>()
-  for action in Action.all {
-    for place in sides.all_places() {
-      step = moves.make(sides, Move { action, place }) catch _ { continue }
-      found.push(step.after)
-    }
-  }
-
-  found
 }
 
 fn check_finished(sides: Equation, puzzle: Puzzle) {
