@@ -300,25 +300,3 @@ test "so is each hint of the fifth problem, and then its roots" {
 
   expect flowing(player.press("")).contains("The root is three, or else seven.")
 }
-
-const nothing_to_scale = "Nothing can be scaled now. Restore or balance first."
-
-test "if nothing can be scaled, s says so" {
-  (start, keys) = each(
-    (Player.taught("40 dirhams less 1 square = 3 roots").app, "{right}s"),
-    (Player.seeded(1, 1).app, "{right}s"),
-    (Player.taught("10 dirhams less 1 root = 4 dirhams").app, "s"),
-  )
-  var player = Player(start)
-  expect player.press(keys).contains(nothing_to_scale) and player.app.work.steps.is_empty()
-}
-
-test "the other refusals of s keep their words" {
-  var player = Player.taught("2 squares = 8 dirhams")
-  expect player.press("{right}s")
-    .contains("Scale the squares. Only when there are none do you scale the roots.")
-  player = Player.seeded(1, 1)
-  expect player.press("s").contains("That's a single one already.")
-  player = Player.taught("40 dirhams less 1 square = 3 roots")
-  expect player.press("{down}s").contains("A shortfall is something missing")
-}

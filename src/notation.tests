@@ -3,6 +3,9 @@
 import ./equation { Equation, Kind, Lane, Pile, Term }
 import ./fraction { Fraction }
 
+// Al-Khwarizmi's best-known problem, which takes one of each move.
+pub const dividing_ten = "100 - 20x + 2xx = 58"
+
 table symbol(kind: Kind) -> Str {
   :square => "xx"
   :root   => "x"

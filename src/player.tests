@@ -3,7 +3,7 @@ import extra/term_ui as ui
 import extra/tui
 import ./app { App, app_on }
 import ./lesson { Lesson }
-import ./notation { parse }
+import ./notation { parse, write }
 import ./view
 
 pub const up = "\x1b[A"
@@ -73,6 +73,17 @@ pub fn Player.follow_hints(edit self) -> Text {
     advice = screen.cut_text("Press ").1 else return screen
     _ = @press(advice[..1])
   }
+}
+
+pub fn screen_after(text: Str, keys: Str, over: Int = 1) -> Text {
+  var player = Player.given(text, over: over)
+  player.press(keys)
+}
+
+pub fn equation_after(text: Str, keys: Str) -> Text {
+  var player = Player.given(text)
+  _ = player.press(keys)
+  write(player.app.work.current())
 }
 
 // The screen's words, however they're wrapped or scrolled.

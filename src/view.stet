@@ -7,7 +7,7 @@ import ./attempt { Finish }
 import ./forms { Form }
 import ./guide
 import ./lanes
-import ./moves { Action, Refusal }
+import ./notices
 import ./words
 
 // Three piles and three shortfalls, so that the lanes keep their size as terms move.
@@ -25,31 +25,6 @@ const padding_columns = 1
 
 const bold = Style { bold: true }
 const faint = Style { dim: true }
-
-table refusal_text(refusal: Refusal) -> Str {
-  :not_a_shortfall      => "Only a shortfall can be restored. Look for one that says \"less\"."
-  :is_a_shortfall       => "A shortfall is something missing, not an amount. Restore it first."
-  :no_like_term         => "The other side has no amount of this kind to balance it against."
-  :leaves_too_little    => "That would leave an amount no larger than its shortfall. Restore that first."
-  :not_the_leading_kind => "Scale the squares. Only when there are none do you scale the roots."
-  :nothing_to_scale     => "Nothing can be scaled now. Restore or balance first."
-  :already_single       => "That's a single one already."
-}
-
-table hint_text(action: Action) -> Str {
-  :restore => "Hint: this shortfall diminishes the amount above it. Press r to restore it."
-  :balance => "Hint: both sides have some of these. Press b to balance them."
-  :scale   => "Hint: there should be just one of these. Press s to scale."
-}
-
-const plain_opening = "Bring the equation to one of the six forms."
-
-table opening_text(number: Int) -> Str {
-  1    => "A shortfall hangs under the amount that it diminishes. Point at it with the arrows, and press r to restore it by adding it to both sides."
-  2    => "Both sides have an amount of the same kind. Point at either, and press b to take the smaller from both."
-  3    => "A standard form has a single square, or with no squares a single root. Point at them, and press s to scale."
-  else => plain_opening
-}
 
 // This runs again after every key, so the state changes only inside a handler.
 pub fn show(edit app: App) {
@@ -172,9 +147,8 @@ fn board(edit app: App, columns: Size, rows_below: Size, is_roomy: Bool) {
   lanes.show(app.work, app.cursor, columns, if is_roomy { lane_rows } else { 0 })
 
   // A hint or a refusal has its rows first, or the key that asked for it would seem to do nothing.
-  is_urgent = app.notice.is_about_the_cursor()
-  notice = [Run { text: notice_text(app), style: Style { bold: is_urgent } }]
-  comes_first = is_urgent or app.notice is :nothing_to_undo
+  notice = [notices.line(app)]
+  comes_first = app.notice.is_about_the_cursor() or app.notice is :nothing_to_undo
   spare_rows = rows_below - if comes_first { wrapped_rows(notice, columns) } else { 0 }
   has_sentence = spare_rows > 1  // A single row goes to the keys.
 
@@ -203,20 +177,6 @@ fn board(edit app: App, columns: Size, rows_below: Size, is_roomy: Bool) {
   if is_letter('b') { app.act(:balance) }
   if is_letter('s') { app.act(:scale) }
   if is_letter('h') { app.hint() }
-}
-
-fn notice_text(app: App) -> Text {
-  match app.notice {
-    :opening => match app.course {
-      :seeded(_) => opening_text(app.number)
-      :taught(_) => app.course.story(app.number) else plain_opening
-    }
-    :did(deed) => words.of_deed(deed)
-    :refused(refusal) => refusal_text(refusal)
-    :hint(action) => hint_text(action)
-    :undid => "You took back your last step."
-    :nothing_to_undo => "There's no step to take back."
-  }
 }
 
 fn keys(meanings: [(Str, Str)]) {

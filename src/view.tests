@@ -1,19 +1,7 @@
-import ./equation { Side }
-import ./notation { write }
-import ./player { Player, down, flowing, left, right, up }
-
-const dividing_ten = "100 - 20x + 2xx = 58"
-
-fn screen_after(text: Str, keys: Str, over: Int = 1) -> Text {
-  var player = Player.given(text, over: over)
-  player.press(keys)
-}
-
-fn equation_after(text: Str, keys: Str) -> Text {
-  var player = Player.given(text)
-  _ = player.press(keys)
-  write(player.app.work.current())
-}
+import ./app { after_each_move }
+import ./moves
+import ./notation { dividing_ten, write }
+import ./player { Player, down, equation_after, flowing, left, right, screen_after, up }
 
 test "the lanes stand side by side, with a shortfall under its amount" {
   screen = screen_after(dividing_ten, "")
@@ -136,23 +124,6 @@ test "the cursor stops at the ends of a lane" {
   expect screen_after(dividing_ten, "{down}{down}{right}").contains("▸58 dirhams")
 }
 
-test "a refused move says why, and changes nothing" {
-  expect screen_after(dividing_ten, "b")
-    .contains("That would leave an amount no larger than its shortfall. Restore that first.")
-  expect equation_after(dividing_ten, "rbs") == dividing_ten
-}
-
-test "each refusal has its own reason" {
-  (text, keys, reason) = each(
-    (dividing_ten, "r", "Only a shortfall can be restored."),
-    (dividing_ten, "{down}b", "A shortfall is something missing"),
-    (dividing_ten, "{down}{down}b", "The other side has no amount of this kind"),
-    (dividing_ten, "s", "Scale the squares."),
-    ("xx + 5 = 14", "s", "a single one already."),
-  )
-  expect screen_after(text, keys).contains(reason)
-}
-
 test "letter keys work in either case" {
   keys = each("h", "hr", "hru", "hrb", "{down}{down}s", "n", "p")
   expect screen_after(dividing_ten, keys.upper_ascii()) == screen_after(dividing_ten, keys)
@@ -161,7 +132,8 @@ test "letter keys work in either case" {
 
 test "on a small screen, the reason for a refusal is still whole" {
   var player = Player.given("3 - xx + xx - x + 3x = xx - x + 4x", (44, 24))
-  expect flowing(player.press("r")).contains(refusal_text(:not_a_shortfall))
+  expect flowing(player.press("r"))
+    .contains("Only a shortfall can be restored. Look for one that says \"less\".")
 }
 
 // The rows that a text takes, if each has as many of its words as fit. No word here has a hyphen.
@@ -196,16 +168,28 @@ fn check_comes_first(text: Str, screen: Str, size: (Int, Int)) {
 
 test "on any screen, a hint, a refusal or the roots have first call on the rows under the lanes" {
   (text, keys, said) = each(
-    (dividing_ten, "h", hint_text(:restore)),
-    (dividing_ten, "hrh", hint_text(:balance)),
-    (dividing_ten, "hrhbh", hint_text(:scale)),
-    (dividing_ten, "r", refusal_text(:not_a_shortfall)),
-    (dividing_ten, "{down}b", refusal_text(:is_a_shortfall)),
-    (dividing_ten, "{down}{down}b", refusal_text(:no_like_term)),
-    (dividing_ten, "b", refusal_text(:leaves_too_little)),
-    (dividing_ten, "s", refusal_text(:not_the_leading_kind)),
-    ("xx + 5 = 14", "{down}s", refusal_text(:nothing_to_scale)),
-    ("xx + 5 = 14", "s", refusal_text(:already_single)),
+    (
+      dividing_ten,
+      "h",
+      "Hint: this shortfall diminishes the amount above it. Press r to restore it.",
+    ),
+    (dividing_ten, "hrh", "Hint: both sides have some of these. Press b to balance them."),
+    (dividing_ten, "hrhbh", "Hint: there should be just one of these. Press s to scale."),
+    (dividing_ten, "r", "Only a shortfall can be restored. Look for one that says \"less\"."),
+    (dividing_ten, "{down}b", "A shortfall is something missing, not an amount. Restore it first."),
+    (
+      dividing_ten,
+      "{down}{down}b",
+      "The other side has no amount of this kind to balance it against.",
+    ),
+    (
+      dividing_ten,
+      "b",
+      "That would leave an amount no larger than its shortfall. Restore that first.",
+    ),
+    (dividing_ten, "s", "Scale the squares. Only when there are none do you scale the roots."),
+    ("xx + 5 = 14", "{down}s", "Nothing can be scaled now. Restore or balance first."),
+    ("xx + 5 = 14", "s", "That's a single one already."),
     (dividing_ten, "u", "There's no step to take back."),
     (dividing_ten, "hrhbhs", "The root is three, or else seven."),
     ("2x = 8", "s", "The root is four."),
@@ -243,28 +227,6 @@ test "if u takes away the term at the cursor, the cursor goes to another" {
   keys = "{down}r{right}{down}"
   expect screen_after(dividing_ten, keys).contains("▸20 roots")
   expect screen_after(dividing_ten, "{keys}u").contains("▸58 dirhams")
-}
-
-test "a hint points at a term, and leaves the move to the player" {
-  screen = screen_after(dividing_ten, "h")
-  expect screen.contains("▸└ less 20 roots") and screen.contains("Press r to restore it.")
-  expect equation_after(dividing_ten, "hrhbhs") == "21 + xx = 10x"
-}
-
-test "a hint or a refusal goes when the player points at another term" {
-  (text, keys, arrow, notice) = each(
-    ("2xx + 126 = 32x", "h", down, "there should be just one of these"),
-    ("2xx - 8 = 10", "h", right, "this shortfall diminishes the amount above it"),
-    ("xx + 27 = 36", "s", down, "a single one already"),
-  )
-  expect screen_after(text, keys).contains(notice)
-  expect not screen_after(text, "{keys}{arrow}").contains(notice)
-}
-
-test "a hint stays if the cursor does, and so do the first puzzle's directions" {
-  expect screen_after("2xx = 18", "h{up}{down}{left}").contains("Press s to scale.")
-  var player = Player.seeded(4821, 1)
-  expect flowing(player.press(each(right, "r{right}"))).contains(opening_text(1))
 }
 
 test "the finish shows the solution, and the player's steps in the order that they were taken" {
@@ -366,7 +328,7 @@ test "on a screen of 80 by 24, no words are cut off at any step" {
     for keys in ["", "h"] {
       screen = flowing(player.press(keys))
       expect screen.contains(words.sentence(words.of_equation(player.app.work.current())))
-      expect screen.contains(notice_text(player.app))
+      expect screen.contains(notices.line(player.app).text)
     }
 
     player.app.act(move.action)
@@ -376,49 +338,6 @@ test "on a screen of 80 by 24, no words are cut off at any step" {
 test "nor is a long sentence, after an early scaling" {
   var player = Player.seeded(3, 20)
   expect flowing(player.press("{right}s")).contains("and four and four elevenths dirhams.")
-}
-
-// What the game comes to after each move, whether it's allowed or refused.
-fn after_each_try(game: App) -> List<App> {
-  var found = List<App>()
-  for side in Side.all {
-    for row in 0..game.work.current().places(side).size {
-      for action in Action.all {
-        var next = copy game
-        next.cross_to(side)
-        next.move_cursor(-lane_rows)
-        next.move_cursor(row)
-        next.act(action)
-        found.push(next)
-      }
-    }
-  }
-
-  found
-}
-
-fn after_each_move(game: App) -> List<App> {
-  after_each_try(game).filter(next => next.notice is :did(_))
-}
-
-// It goes by the words, so it covers an opening line as well as a hint or a refusal.
-test "after any order of moves, what's said about scaling is true" {
-  var waiting: List<App> = [App(each(0..4), each(1..=24))], seen = Set<Text>()
-  while waiting.pop() is some(game) {
-    if game.work.finish() is not none or not seen.add(write(game.work.current())) { continue }
-    tries = after_each_try(game)
-    can_scale = tries.any(next => next.notice is :did(:scaled(_)))
-    var hinted = copy game
-    hinted.hint()
-    for said in (tries + [game, hinted]).map(shown => notice_text(shown)) {
-      if said.contains("Scale ") or said.contains(" to scale") { expect can_scale }
-      if said.contains("Nothing can be scaled") {
-        expect not can_scale and tries.any(next => next.notice is :did(_))
-      }
-    }
-
-    waiting.append(after_each_move(game))
-  }
 }
 
 // The last two have the longest sentences in puzzles 19 to 24 of the seeds that the game chooses.
@@ -431,7 +350,7 @@ test "nor is any sentence or deed, after any order of moves" {
       var player = Player(next)
       screen = flowing(player.press(""))
       expect screen.contains(words.sentence(words.of_equation(next.work.current())))
-      expect screen.contains(notice_text(next))
+      expect screen.contains(notices.line(next).text)
       if seen.add(write(next.work.current())) { waiting.push(next) }
     }
   }
@@ -492,11 +411,6 @@ test "coming back finds the cursor where it was, but no hint or refusal" {
   expect screen.contains("▸└ less 16 roots")
   expect not screen.contains("Hint") and not screen.contains("Restore it first")
   expect screen.contains("Bring the equation to one of the six forms.")
-}
-
-test "coming back to one of the first puzzles finds its own directions" {
-  var player = Player.seeded(4821, 3)
-  expect flowing(player.press("hnp")).contains(opening_text(3))
 }
 
 // The model is a game for each puzzle, which gets that puzzle's keys and is never left.
