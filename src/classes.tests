@@ -1,19 +1,10 @@
 // Plays a class's lessons and seeds by the keys, at 80 by 24 unless a test gives a size.
+import ./lesson { sample }
 import ./player { Player, down, flowing, left, right, up }
-
-const sample: Str = embed "../lessons/al-khwarizmi.txt"
+import ./reading { labels }
 
 const plain_opening = "Bring the equation to one of the six forms."
 const dividing_ten = "I divided ten into two parts, and their squares came to fifty-eight"
-
-// The rows of the left lane and of the right, without the pointer and the pictures.
-fn labels(screen: Str) -> List<List<Text>> {
-  [1, 3].map(column => screen.lines().filter_map(line => {
-    cell = (try line.split_text("│").get(column)).trim_prefix("▸")
-    end = try cell.bytes.find_last_where(byte => byte is 'a'..='z')
-    "{cell[..end + 1].trim()}"
-  }))
-}
 
 test "the sample ends in the six forms in turn, and then n does nothing" {
   var player = Player.taught(sample)
@@ -194,109 +185,10 @@ test "a problem is found as it was left, under its own story" {
   expect screen.lines()[..12] == before.lines()[..12] and screen.contains(dividing_ten)
 }
 
-// Six terms in each lane, with a sentence that's longer than the screen has room for.
-const crowded = "997 991/997 squares less 2 993/997 roots less 777/997 dirham and 773 771/997 roots less 1 773/997 dirhams and 777 777/997 dirhams = 997 991/997 squares less 2 993/997 roots less 777/997 dirham and 772 771/997 roots less 1 773/997 dirhams and 779 777/997 dirhams"
-
-test "every term and the longest story are shown, and the sentence gives way" {
-  letter = each("ā", "根", "한", "ａ", "🌱")
-  (length, space) = (each(1, 9, 20, 26, 39, 79, 150), each(" ", "\u{2028}"))
-  var story = ""
-  for at in 1..=150 {
-    story.add(if at % (length + 1) == 0 { space } else { letter })
-  }
-
-  var player = Player.taught("{story}: {crowded}")
-  screen = player.press("")
-  expect labels(screen).map(lane => lane.size) == [6, 6]
-  expect screen.lines()[2..10].all(line => not line.contains("…"))
-  expect screen.count(letter) == story.count(letter)
-  expect screen.contains("Nine hundred ninety-seven") and screen.contains("…")
-  expect screen.contains("◇ 6 ") and screen.contains("q quit")
-}
-
 test "the longest label that a scaling can make is whole" {
   var player = Player.taught("500 squares less 999 999/1000 dirhams = 500 roots and 1/1000 dirham")
   if each(false, true) { player.session.resize((72, 24)) }
   expect labels(player.press("s"))
     == [["1 square", "└ less 1 499999/500000 dirhams"], ["1 root", "1/500000 dirham"]]
   expect player.follow_hints().contains("The root is two.")
-}
-
-const taller = "Make the window taller."
-
-// As they stand one above the other.
-const nineteenth_terms: List<Text> = [
-  "3 squares",
-  "└ less 2 1/2 roots",
-  "1 root",
-  "3 squares",
-  "├ less 2 1/4 dirhams",
-  "└ less 1 root",
-]
-
-test "a window that's too short says so, and no move is made in it" {
-  var player = Player.seeded(1, 19)
-  short = player.resize((60, 10))
-  expect short.contains(taller) and not short.contains("│")
-  expect player.press("{right}{down}{down}rh") == short
-  expect player.resize((60, 13)).contains(taller)
-
-  start = player.resize((60, 14))
-  expect labels(start)[0] == nineteenth_terms and start.lines()[2].contains("▸3 squares")
-  expect not start.contains(taller)
-
-  _ = player.press("hr")
-  _ = player.resize((60, 10))
-  _ = player.press("u")
-  expect player.resize((80, 24)).contains("You restored") and player.app.work.steps.size == 1
-}
-
-test "n, p, the help and quitting still work in it" {
-  var player = Player.seeded(1, 19)
-  short = player.resize((60, 10))
-  expect player.press("n").contains("Puzzle 20 ") and player.press("p") == short
-  help = player.press("?")
-  expect help.contains("In Baghdad") and player.press(down) != help
-  expect player.press("?") == short and short.contains(taller)
-  _ = player.press("q")
-  expect player.session.has_quit()
-}
-
-test "a finished puzzle says so too, and comes back with its account where it was" {
-  var player = Player.taught(sample, 5)
-  _ = player.follow_hints()
-  before = player.press(down.repeat(2))
-  expect not before.contains("Your steps")
-  short = player.resize((each(60, 80), each(1, 2, 6)))
-  expect short.contains(taller) and not short.contains("│") and not short.contains("The root")
-  expect player.press(each("", "u", up, down, "\x1b[5~", "\x1b[6~", "\x1b[H", "\x1b[F")) == short
-  expect player.resize((80, 24)) == before and player.press(up.repeat(2)).contains("Your steps")
-}
-
-test "on a short screen, a refusal and a hint are shown whole" {
-  var player = Player.seeded(1, 19)
-  _ = player.resize((60, each(15, 14)))
-  for (key, said) in [
-    ("r", "Only a shortfall can be restored. Look for one that says \"less\"."),
-    ("h", "Hint: this shortfall diminishes the amount above it. Press r to restore it."),
-    ("u", "There's no step to take back."),
-  ] {
-    screen = player.press(key)
-    expect labels(screen)[0] == nineteenth_terms and flowing(screen).contains(said)
-  }
-}
-
-test "so is each hint of the fifth problem, and then its roots" {
-  var player = Player.taught("(100 dirhams and 2 squares) less 20 roots = 58 dirhams")
-  _ = player.resize((60, 12))
-  for (key, hint) in [
-    ("r", "Hint: this shortfall diminishes the amount above it. Press r to restore it."),
-    ("b", "Hint: both sides have some of these. Press b to balance them."),
-    ("s", "Hint: there should be just one of these. Press s to scale."),
-  ] {
-    expect flowing(player.press("h")).contains(hint)
-    _ = player.press(key)
-  }
-
-  expect flowing(player.press("")).contains("The root is three, or else seven.")
 }

@@ -1,11 +1,10 @@
 // Plays whole games by the keys, and checks what's on the screen with a student's own arithmetic.
-import random
 import ./app { App }
-import ./drafts { Draft }
 import ./equation { Kind, Side }
-import ./player { Key, Keys, Player, flowing, typed }
+import ./player { Key, Keys, Player, draw_problem, flowing, typed }
 import ./reading {
-  Ratio, Row, count_in, ratio, read_equation, read_kind, read_number, read_quantity, rows_of,
+  Ratio, Row, count_in, ratio, read_digits, read_equation, read_kind, read_lanes, read_number,
+  read_quantity, read_row, rows_of,
 }
 
 // Tall enough for the whole account.
@@ -53,40 +52,6 @@ fn between(text: Str, opening: Str, closing: Str) -> Text {
   (_, some(rest)) = text.cut_text(opening) else panic("there's no {opening} in {text}")
   rest.cut_text(closing).0
 }
-
-// The terms in both lanes, and the one that's pointed at.
-fn read_lanes(screen: Str) -> (List<Row>, Row?) {
-  var rows = List<Row>(), chosen: Row? = none
-  for (side, column) in [(Side.left, 1), (Side.right, 3)] {
-    for line in screen.lines() {
-      cell = line.split_text("│").get(column) else continue
-      if cell.is_blank() { continue }
-      row = read_row(side, cell.trim_prefix("▸"))
-      rows.push(row)
-      if cell.starts_with("▸") { chosen = row }
-    }
-  }
-
-  (rows, chosen)
-}
-
-// Such as "└ less 7 2/3 dirhams ⣷·".
-fn read_row(side: Side, cell: Str) -> Row {
-  var amount = ratio(0)
-  is_shortfall = cell.contains("less ")
-  is_paired = cell.contains("┌") or (cell.contains("├") and not is_shortfall)
-  for word in (cell.cut_text("less ").1 else cell).words() {
-    if word is "┌" | "├" { continue }
-    if read_kind(word) is some(kind) { return Row { side, is_shortfall, amount, kind, is_paired } }
-
-    (top, bottom) = word.cut('/')
-    amount = amount.plus(ratio(read_digits(top), read_digits(bottom else "1")))
-  }
-
-  panic("{cell} has no kind")
-}
-
-fn read_digits(text: Str) -> Int { text.to_int() else panic("{text} isn't a number") }
 
 // Each step is told in its place, with the amount that was moved and the lanes that it left.
 fn check_account(text: Str, notes: [Noted], last: [Row]) {
@@ -234,86 +199,9 @@ test "so does one with any keys" (seed: Int, number: u8, keys: Keys) {
   check_game(seed, Int(number) + 1, keys)
 }
 
-// The first problem that's drawn from this seed, is accepted and isn't finished already.
-fn draw_problem(seed: Int, has_pair: Bool) -> (Draft, App) {
-  var rng = random.new(seed)
-  loop {
-    draft = Draft(edit rng)
-    if draft.rows().any(row => row.is_paired) != has_pair { continue }
-    player = Player.taught(draft.line()) catch _ { continue }
-    if player.app.work.finish() is none { return (draft, player.app) }
-  }
-}
-
 test "so does a teacher's problem, with any keys" (seed: Int, has_pair: Bool, keys: Keys) {
   (draft, game) = draw_problem(seed, has_pair)
   check_play(game, keys, draft.roots())
-}
-
-// The heading, the lanes with their borders, and two more. On a narrow screen the lanes may be one
-// above the other, with a row between them.
-fn rows_for_puzzle(terms: [Row], columns: Int) -> Int {
-  on_left = terms.count(term => term.side is :left)
-  if columns >= 66 { 3 + max(on_left, terms.size - on_left) + 2 } else { 3 + terms.size + 5 }
-}
-
-// The narrowest screen here is just wide enough for the longest label.
-test "every term and the cursor are shown, on any screen that has the rows for them" (
-  seed: Int,
-  number: u8,
-  width: u8,
-  spare_rows: u8,
-  keys: Keys,
-) {
-  var player = Player.seeded(seed, number % 30 + 1, screen_size)
-  columns = 32 + width % 64
-  for key in [Key.hint] + keys {
-    _ = player.press(typed(key))
-    terms = rows_of(player.app.work.current())
-    screen = player.resize((columns, rows_for_puzzle(terms, columns) + spare_rows % 16))
-
-    // Lanes that are one above the other are read as one.
-    (shown, chosen) = read_lanes(screen)
-    expect shown.map(row => Row { ..row, side: :left })
-      == terms.map(row => Row { ..row, side: :left })
-    expect (chosen is none) == (player.app.work.finish() is not none)
-  }
-}
-
-// Each key is pressed at a height that's near what the lanes need. A hint brings a burst of moves.
-fn check_heights(take game: App, columns: Int, presses: [(Key, u8)]) {
-  var player = Player(game, screen_size)
-  for (key, height) in presses {
-    roomy = player.resize((80, 24))
-    before = player.app
-    terms = rows_of(before.work.current())
-    needed = rows_for_puzzle(terms, columns)
-    size = (columns, max(needed + 2 - height % 9, 1))
-    var watcher = Player(before, size)
-    screen = watcher.resize(size)
-    shown = read_lanes(screen).0
-    _ = player.resize(size, if key is :hint { "hrhbhs" } else { typed(key) })
-
-    // No move is made while a term is hidden.
-    if player.app.work != before.work { expect shown.size == terms.size }
-
-    expect screen.contains("Make the window taller.") == (size.1 < needed)
-    if size.1 < needed {
-      expect shown.is_empty() and player.resize((80, 24)) == roomy
-      expect player.app.work == before.work and player.app.cursor == before.cursor
-    }
-  }
-}
-
-test "a puzzle is shown whole, or else it waits as it was for a taller window" (
-  seed: Int,
-  number: u8,
-  is_taught: Bool,
-  width: u8,
-  presses: List<(Key, u8)>,
-) {
-  game = if is_taught { draw_problem(seed, true).1 } else { App(seed, number % 30 + 1) }
-  check_heights(game, 32 + width % 64, presses.first_items(20))
 }
 
 // A row's term and picture, and the columns that the row has for a picture.

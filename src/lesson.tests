@@ -3,7 +3,7 @@ import ./drafts { Draft }
 import ./notation { write }
 import ./reading { rows_of }
 
-const sample: Str = embed "../lessons/al-khwarizmi.txt"
+pub const sample: Str = embed "../lessons/al-khwarizmi.txt"
 
 fn equations(text: Str) -> List<Text> { Lesson(text).problems.map(found => write(found.start)) }
 

@@ -1,7 +1,9 @@
 // Helpers for tests: the one way to play by the keys. A Session runs the view with no terminal.
+import random
 import extra/term_ui as ui
 import extra/tui
 import ./app { App, app_on }
+import ./drafts { Draft }
 import ./lesson { Lesson }
 import ./notation { parse, write }
 import ./view
@@ -88,3 +90,14 @@ pub fn equation_after(text: Str, keys: Str) -> Text {
 
 // The screen's words, however they're wrapped or scrolled.
 pub fn flowing(screen: Str) -> Text { screen.replace("┃", "").words().list().join(" ") }
+
+// The first problem that's drawn from this seed, is accepted and isn't finished already.
+pub fn draw_problem(seed: Int, has_pair: Bool) -> (Draft, App) {
+  var rng = random.new(seed)
+  loop {
+    draft = Draft(edit rng)
+    if draft.rows().any(row => row.is_paired) != has_pair { continue }
+    player = Player.taught(draft.line()) catch _ { continue }
+    if player.app.work.finish() is none { return (draft, player.app) }
+  }
+}

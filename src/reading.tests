@@ -138,3 +138,46 @@ pub fn count_in(cell: Char) -> Int {
     else => 0
   }
 }
+
+// The rows of the left lane and of the right, without the pointer and the pictures.
+pub fn labels(screen: Str) -> List<List<Text>> {
+  [1, 3].map(column => screen.lines().filter_map(line => {
+    cell = (try line.split_text("│").get(column)).trim_prefix("▸")
+    end = try cell.bytes.find_last_where(byte => byte is 'a'..='z')
+    "{cell[..end + 1].trim()}"
+  }))
+}
+
+// The terms in both lanes, and the one that's pointed at.
+pub fn read_lanes(screen: Str) -> (List<Row>, Row?) {
+  var rows = List<Row>(), chosen: Row? = none
+  for (side, column) in [(Side.left, 1), (Side.right, 3)] {
+    for line in screen.lines() {
+      cell = line.split_text("│").get(column) else continue
+      if cell.is_blank() { continue }
+      row = read_row(side, cell.trim_prefix("▸"))
+      rows.push(row)
+      if cell.starts_with("▸") { chosen = row }
+    }
+  }
+
+  (rows, chosen)
+}
+
+// Such as "└ less 7 2/3 dirhams ⣷·".
+pub fn read_row(side: Side, cell: Str) -> Row {
+  var amount = ratio(0)
+  is_shortfall = cell.contains("less ")
+  is_paired = cell.contains("┌") or (cell.contains("├") and not is_shortfall)
+  for word in (cell.cut_text("less ").1 else cell).words() {
+    if word is "┌" | "├" { continue }
+    if read_kind(word) is some(kind) { return Row { side, is_shortfall, amount, kind, is_paired } }
+
+    (top, bottom) = word.cut('/')
+    amount = amount.plus(ratio(read_digits(top), read_digits(bottom else "1")))
+  }
+
+  panic("{cell} has no kind")
+}
+
+pub fn read_digits(text: Str) -> Int { text.to_int() else panic("{text} isn't a number") }

@@ -1,5 +1,3 @@
-import ./app { after_each_move }
-import ./moves
 import ./notation { dividing_ten, write }
 import ./player { Player, down, equation_after, flowing, left, right, screen_after, up }
 
@@ -85,14 +83,6 @@ test "where no scale fits there are no pictures, and no row ends in an ellipsis"
   expect rows.map(row => flowing(row)) == ["▸32 roots", "2 squares", "126 dirhams"]
 }
 
-test "a short screen's ellipsis never lands on a picture that fills its row" {
-  var player = Player.given("2xx + 84 = 112 + 10x", (each(39, 80), each(1..=24)))
-  for keys in ["", "hbhs"] {
-    rows = player.press(keys).lines().filter(line => line.contains("│"))
-    expect rows.all(row => not row.contains("…"))
-  }
-}
-
 test "one kind's pictures may be left out while another's are drawn" {
   var player = Player.seeded(4821, 3, (27, 24))
   screen = player.press("")
@@ -128,93 +118,6 @@ test "letter keys work in either case" {
   keys = each("h", "hr", "hru", "hrb", "{down}{down}s", "n", "p")
   expect screen_after(dividing_ten, keys.upper_ascii()) == screen_after(dividing_ten, keys)
   expect screen_after(dividing_ten, keys) != screen_after(dividing_ten, "")
-}
-
-test "on a small screen, the reason for a refusal is still whole" {
-  var player = Player.given("3 - xx + xx - x + 3x = xx - x + 4x", (44, 24))
-  expect flowing(player.press("r"))
-    .contains("Only a shortfall can be restored. Look for one that says \"less\".")
-}
-
-// The rows that a text takes, if each has as many of its words as fit. No word here has a hyphen.
-fn wrap_words(text: Str, width: Int) -> List<Text> {
-  var rows = List<Text>()
-  for word in text.words() {
-    if rows.last() is some(row) and row.size + 1 + word.size <= width {
-      rows[rows.size - 1].add(" {word}")
-    } else {
-      rows.push(word)
-    }
-  }
-
-  rows
-}
-
-// It's whole if the rows under the lanes can hold it. If not, it has them all, and an ellipsis.
-fn check_comes_first(text: Str, screen: Str, size: (Int, Int)) {
-  lines = screen.lines()
-  border = lines.find_last_where(line => line.contains("╯")) else panic("no lanes in {screen}")
-  (below, due) = (lines[border + 1..].map(line => line.trim()), wrap_words(text, size.0 - 2))
-  room = size.1 - (border + 1)
-  expect room >= 2 and lines[..border + 1].all(line => not line.contains("…") or line == lines[0])
-  if due.size <= room {
-    expect flowing(below.join(" ")).contains(text)
-  } else {
-    expect below.size == room and below[..room - 1] == due[..room - 1].map(row => row[..])
-    expect below[room - 1].ends_with("…")
-    expect due[room - 1].starts_with(below[room - 1].trim_suffix("…").trim())
-  }
-}
-
-test "on any screen, a hint, a refusal or the roots have first call on the rows under the lanes" {
-  (text, keys, said) = each(
-    (
-      dividing_ten,
-      "h",
-      "Hint: this shortfall diminishes the amount above it. Press r to restore it.",
-    ),
-    (dividing_ten, "hrh", "Hint: both sides have some of these. Press b to balance them."),
-    (dividing_ten, "hrhbh", "Hint: there should be just one of these. Press s to scale."),
-    (dividing_ten, "r", "Only a shortfall can be restored. Look for one that says \"less\"."),
-    (dividing_ten, "{down}b", "A shortfall is something missing, not an amount. Restore it first."),
-    (
-      dividing_ten,
-      "{down}{down}b",
-      "The other side has no amount of this kind to balance it against.",
-    ),
-    (
-      dividing_ten,
-      "b",
-      "That would leave an amount no larger than its shortfall. Restore that first.",
-    ),
-    (dividing_ten, "s", "Scale the squares. Only when there are none do you scale the roots."),
-    ("xx + 5 = 14", "{down}s", "Nothing can be scaled now. Restore or balance first."),
-    ("xx + 5 = 14", "s", "That's a single one already."),
-    (dividing_ten, "u", "There's no step to take back."),
-    (dividing_ten, "hrhbhs", "The root is three, or else seven."),
-    ("2x = 8", "s", "The root is four."),
-    ("2xx + 182 = 40x", "s", "The root is seven, or else thirteen."),
-    (
-      "3x = 953140",
-      "s",
-      "The root is three hundred seventeen thousand seven hundred thirteen and a third.",
-    ),
-  )
-  var player = Player.given(text)
-  _ = player.press(keys)
-  for columns in 26..=82 {
-    least = 1 + lanes.height(player.app.work.current(), columns) + 2
-    for rows in least..least + 7 {
-      check_comes_first(said, player.resize((columns, rows)), (columns, rows))
-    }
-  }
-}
-
-test "a short or a narrow screen still shows the last term of each lane" {
-  size = each((80, 14), (40, 24))
-  var player = Player.seeded(4821, 13, size)
-  screen = player.press("h{down}{down}")
-  expect screen.contains("▸└ less 1 root") and screen.contains("3 2/3 roots")
 }
 
 test "u takes back a step" {
@@ -320,40 +223,6 @@ test "the help says when an amount with a shortfall can be balanced" {
 test "the help says what a picture's scale means" {
   expect flowing(screen_after("2xx = 18", "?"))
     .contains("If a picture ends in ×5, each of its marks stands for five")
-}
-
-test "on a screen of 80 by 24, no words are cut off at any step" {
-  var player = Player.seeded(each(0..5), each(1..=30))
-  while moves.suggest(player.app.work.current()) is some(move) {
-    for keys in ["", "h"] {
-      screen = flowing(player.press(keys))
-      expect screen.contains(words.sentence(words.of_equation(player.app.work.current())))
-      expect screen.contains(notices.line(player.app).text)
-    }
-
-    player.app.act(move.action)
-  }
-}
-
-test "nor is a long sentence, after an early scaling" {
-  var player = Player.seeded(3, 20)
-  expect flowing(player.press("{right}s")).contains("and four and four elevenths dirhams.")
-}
-
-// The last two have the longest sentences in puzzles 19 to 24 of the seeds that the game chooses.
-test "nor is any sentence or deed, after any order of moves" {
-  (seed, number) = each((0, 13), (1, 18), (2, 20), (4, 23), (5, 23), (1421, 21), (4290, 22))
-  var waiting: List<App> = [App(seed, number)], seen = Set<Text>()
-  while waiting.pop() is some(game) {
-    for next in after_each_move(game) {
-      if next.work.finish() is not none { continue }
-      var player = Player(next)
-      screen = flowing(player.press(""))
-      expect screen.contains(words.sentence(words.of_equation(next.work.current())))
-      expect screen.contains(notices.line(next).text)
-      if seen.add(write(next.work.current())) { waiting.push(next) }
-    }
-  }
 }
 
 test "n and p go through the puzzles, and stop at the ends" {
