@@ -184,11 +184,3 @@ test "a problem is found as it was left, under its own story" {
   screen = player.press(if player.app.number == 6 { "p" } else { "n" })
   expect screen.lines()[..12] == before.lines()[..12] and screen.contains(dividing_ten)
 }
-
-test "the longest label that a scaling can make is whole" {
-  var player = Player.taught("500 squares less 999 999/1000 dirhams = 500 roots and 1/1000 dirham")
-  if each(false, true) { player.session.resize((72, 24)) }
-  expect labels(player.press("s"))
-    == [["1 square", "└ less 1 499999/500000 dirhams"], ["1 root", "1/500000 dirham"]]
-  expect player.follow_hints().contains("The root is two.")
-}

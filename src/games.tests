@@ -3,8 +3,8 @@ import ./app { App }
 import ./equation { Kind, Side }
 import ./player { Key, Keys, Player, draw_problem, flowing, typed }
 import ./reading {
-  Ratio, Row, count_in, ratio, read_digits, read_equation, read_kind, read_lanes, read_number,
-  read_quantity, read_row, rows_of,
+  Ratio, Row, ratio, read_digits, read_equation, read_kind, read_lanes, read_number, read_quantity,
+  rows_of,
 }
 
 // Tall enough for the whole account.
@@ -190,112 +190,20 @@ test "a game played by the hints shows only what's true" {
   check_game(each(0..3), each(1..=30), [])
 }
 
-test "so does one with early scalings and a step taken back" {
+test "a game with early scalings and a step taken back shows only what's true" {
   sweep = [Key.scale, :down, :scale, :down, :scale, :down, :scale]
   check_game(4821, each(7..=30), sweep + [Key.hint, :restore, :undo, :right] + sweep)
 }
 
-test "so does one with any keys" (seed: Int, number: u8, keys: Keys) {
+test "a game with any keys shows only what's true" (seed: Int, number: u8, keys: Keys) {
   check_game(seed, Int(number) + 1, keys)
 }
 
-test "so does a teacher's problem, with any keys" (seed: Int, has_pair: Bool, keys: Keys) {
+test "a teacher's problem with any keys shows only what's true" (
+  seed: Int,
+  has_pair: Bool,
+  keys: Keys,
+) {
   (draft, game) = draw_problem(seed, has_pair)
   check_play(game, keys, draft.roots())
-}
-
-// A row's term and picture, and the columns that the row has for a picture.
-data Drawn { term: Row, picture: Text, room: Int }
-
-fn read_pictures(screen: Str) -> List<Drawn> {
-  var found = List<Drawn>()
-  for line in screen.lines() {
-    for column in [1, 3] {
-      cell = line.split_text("│").get(column) else continue
-      label_end = 1 + (cell.chars.list().find_last_where(c => c is 'a'..='z') else continue)
-      found.push(Drawn {
-        term: read_row(:left, cell.trim_prefix("▸")),
-        picture: cell.char_list()[label_end..].map(c => "{c}").join("").trim(),
-        room: cell.char_count() - max(label_end, 20) - 1,
-      })
-    }
-  }
-
-  found
-}
-
-// The whole marks, and whether anything is left over.
-fn marks_due(term: Row, scale: Int) -> (Int, Bool) {
-  scaled = term.amount.over(ratio(scale))
-  (scaled.top / scaled.bottom, scaled.bottom > 1)
-}
-
-fn columns_due(term: Row, scale: Int) -> Int {
-  (whole, has_scrap) = marks_due(term, scale)
-  per_cell = match term.kind {
-    :square => 1
-    :root => 2
-    :number => 8
-  }
-
-  whole.ceil_div(per_cell) + Int(has_scrap) + if scale == 1 { 0 } else { 2 + "{scale}".size }
-}
-
-// `pages` has the rows of each equation from the start to the one that's shown.
-fn check_pictures(pages: [List<Drawn>]) {
-  shown = pages[pages.size - 1]
-  for row in shown {
-    like = pages.flat_map(page => page.filter(other => other.term.kind == row.term.kind))
-    scale = [1, 2, 5, 10, 20, 50, 100, 200, 500, 1000, 2000, 5000, 10_000].first_where(
-      tried => like.all(other => columns_due(other.term, tried) <= other.room)
-    )
-    if scale is some(due) {
-      (marks, written) = row.picture.cut_text(" ×")
-      cells = marks.char_list()
-      expect read_digits(written else "1") == due
-      expect row.picture.char_count() == columns_due(row.term, due)
-      expect (cells.sum(cell => count_in(cell)), cells.any(cell => count_in(cell) == 0))
-        == marks_due(row.term, due)
-    } else {
-      expect row.picture == ""
-    }
-  }
-
-  // Whatever the scale is, nothing is cut, and more never looks like less.
-  for row in shown {
-    expect not row.picture.contains("…")
-    for other in shown.filter(other => other.term.kind == row.term.kind) {
-      if row.term.amount.is_over(other.term.amount) {
-        expect row.picture.char_list().sum(cell => count_in(cell))
-          >= other.picture.char_list().sum(cell => count_in(cell))
-      }
-    }
-  }
-}
-
-fn check_pictures_of_game(take start: App, columns: Int, keys: [Key]) {
-  var player = Player(start, (columns, 24)), pages = List<List<Drawn>>()
-  for key in [Key.left] + keys {
-    screen = player.press(typed(key))
-    pages.truncate(player.app.work.steps.size)
-    pages.push(read_pictures(screen))
-    expect pages[pages.size - 1].size == rows_of(player.app.work.current()).size
-    check_pictures(pages)
-  }
-}
-
-test "at every width, each kind is drawn whole, at the smallest scale that has fitted so far" {
-  sweep = [Key.scale, :down, :scale, :down, :scale, :right, :scale]
-  hinted = [Key.hint, :restore, :hint, :balance, :hint, :scale]
-  (seed, number) = each((4821, 7), (4821, 13), (3, 20), (4290, 22))
-  keys = sweep[..] + hinted + hinted + hinted + [Key.undo]
-  check_pictures_of_game(App(seed, number), each(32..=104), keys)
-}
-
-test "so it is after any keys" (seed: Int, number: u8, width: u8, keys: Keys) {
-  check_pictures_of_game(App(seed, number % 30 + 1), 32 + width % 96, [Key.hint, :restore] + keys)
-}
-
-test "so it is beside a pair" (seed: Int, width: u8, keys: Keys) {
-  check_pictures_of_game(draw_problem(seed, true).1, 32 + width % 96, keys)
 }

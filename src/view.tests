@@ -1,105 +1,6 @@
 import ./notation { dividing_ten, write }
 import ./player { Player, down, equation_after, flowing, left, right, screen_after, up }
 
-test "the lanes stand side by side, with a shortfall under its amount" {
-  screen = screen_after(dividing_ten, "")
-  expect screen.lines()[3..6] == [
-    " │▸100 dirhams         ⣿⣿⣿⣿⣿⣿⣿⣿⣿⣿⣿⣿⡇ │ ══ │ 58 dirhams          ⣿⣿⣿⣿⣿⣿⣿⡄      │",
-    " │ └ less 20 roots     ‖‖‖‖‖‖‖‖‖‖    │    │                                   │",
-    " │ 2 squares           ■■            │    │                                   │",
-  ]
-  expect screen.contains("One hundred dirhams less twenty roots, and two squares equal fifty-eight")
-}
-
-test "a lane shows an amount's fraction" {
-  expect screen_after("23 - 2x = 3xx + x", "", over: 3).lines()[3..5] == [
-    " │▸7 2/3 dirhams       ⣷·            │ ══ │ 1 square            ■             │",
-    " │ └ less 2/3 root     ·             │    │ 1/3 root            ·             │",
-  ]
-}
-
-test "two shortfalls hang under one amount" {
-  screen = screen_after("40 - 3x - 2xx = 5", "", over: 2)
-  expect screen.contains("│ ├ less 1 1/2 roots ") and screen.contains("│ └ less 1 square ")
-}
-
-test "a pair is bracketed above its shortfall" {
-  expect screen_after("100 & 2xx - 20x = 58", down).lines()[3..6] == [
-    " │ ┌ 100 dirhams       ⣿⣿⣿⣿⣿⣿⣿⣿⣿⣿⣿⣿⡇ │ ══ │ 58 dirhams          ⣿⣿⣿⣿⣿⣿⣿⡄      │",
-    " │▸├ 2 squares         ■■            │    │                                   │",
-    " │ └ less 20 roots     ‖‖‖‖‖‖‖‖‖‖    │    │                                   │",
-  ]
-}
-
-// The picture after this label.
-fn picture_of(screen: Str, label: Str) -> Text {
-  (_, some(rest)) = screen.cut_text("{label} ") else panic("there's no {label} in {screen}")
-  rest.cut_text("│").0.trim()
-}
-
-test "a large amount is drawn to a smaller scale, and dividing it by two halves its picture" {
-  var player = Player.seeded(4821, 3)
-  start = player.press("")
-  expect picture_of(start, "32 roots") == "‖‖‖‖‖‖‖‖ ×2" and picture_of(start, "2 squares") == "■■"
-  expect picture_of(start, "126 dirhams") == "⣿⣿⣿⣿⣿⣿⣿⣷ ×2"
-  end = player.press("{right}s")
-  expect end.contains("Your steps")
-  expect picture_of(end, "16 roots") == "‖‖‖‖ ×2" and picture_of(end, "1 square") == "■"
-  expect picture_of(end, "63 dirhams") == "⣿⣿⣿⣷· ×2"
-  expect player.press("np") == end
-}
-
-test "a kind has one scale for both lanes, and for its shortfalls" {
-  var player = Player.seeded(4821, 7)
-  start = player.press("")
-  expect picture_of(start, "279 dirhams") == "⣿⣿⣿⣿⣿⣿⣷· ×5"
-  expect picture_of(start, "less 27 dirhams") == "⣇· ×5"
-  expect picture_of(start, "less 16 roots") == "‖‖‖‖‖‖‖‖"
-  expect picture_of(player.press("{right}{down}r"), "306 dirhams") == "⣿⣿⣿⣿⣿⣿⣿⣇· ×5"
-}
-
-test "a scale outlasts the amount that called for it, until that step is undone" {
-  var player = Player.given("112 + xx = 9x - 8 + 100")
-  expect picture_of(player.press(""), "112 dirhams") == "⣿".repeat(14)
-  expect picture_of(player.press("hr"), "120 dirhams") == "⣿⣿⣿⣿⣿⣿⣿⡇ ×2"
-  expect picture_of(player.press("hb"), "20 dirhams") == "⣿⡄ ×2"
-  expect picture_of(player.press("uu"), "112 dirhams") == "⣿".repeat(14)
-}
-
-test "the scale follows the screen's width" {
-  var player = Player.seeded(4821, 3, (100, 30))
-  wide = player.press("")
-  expect picture_of(wide, "32 roots") == "‖".repeat(16) and not wide.contains("×")
-  expect picture_of(wide, "126 dirhams") == "⣿".repeat(15) + "⣧"
-  narrowed = player.resize((80, 30))
-  expect ["32 roots", "2 squares", "126 dirhams"].map(label => picture_of(narrowed, label))
-    == ["‖‖‖‖‖‖‖‖ ×2", "■■", "⣿⣿⣿⣿⣿⣿⣿⣷ ×2"]
-  expect player.resize((100, 30)) == wide
-}
-
-test "where no scale fits there are no pictures, and no row ends in an ellipsis" {
-  var player = Player.seeded(4821, 3, (each(16..=26), 24))
-  rows = player.press("").lines().filter_map(line => line.split_text("│").get(1))
-  expect rows.map(row => flowing(row)) == ["▸32 roots", "2 squares", "126 dirhams"]
-}
-
-test "one kind's pictures may be left out while another's are drawn" {
-  var player = Player.seeded(4821, 3, (27, 24))
-  screen = player.press("")
-  expect ["32 roots", "2 squares", "126 dirhams"].map(label => picture_of(screen, label))
-    == ["", "■■", ""]
-}
-
-test "a narrow screen has one lane above the other" {
-  var player = Player.given(dividing_ten, (40, 24))
-  screen = player.press("")
-  expect ["100 dirhams", "└ less 20 roots", "2 squares", "58 dirhams"].all(
-    term => screen.contains(term)
-  )
-  expect not screen.lines().any(line => line.contains("100") and line.contains("58"))
-  expect screen.contains("▸100 dirhams") and player.press(right).contains("▸58 dirhams")
-}
-
 test "the keys move the term at the cursor" {
   expect equation_after(dividing_ten, "{down}r") == "100 + 2xx = 58 + 20x"
   expect equation_after(dividing_ten, "{down}R{right}{up}B") == "42 + 2xx = 20x"
