@@ -58,7 +58,7 @@ test "if nothing can be scaled, s says so" {
   expect player.press(keys).contains(nothing_to_scale) and player.app.work.steps.is_empty()
 }
 
-test "the other refusals of s keep their words" {
+test "s says why it refuses the wrong kind, a single one or a shortfall" {
   var player = Player.taught("2 squares = 8 dirhams")
   expect player.press("{right}s")
     .contains("Scale the squares. Only when there are none do you scale the roots.")
