@@ -22,7 +22,7 @@ test "an equation with a move left to make isn't finished" {
   expect form_of(each("xx = 10x - 21", "xx + 5 = 14", "2xx = 18", "2x = 6", "2xx = x")) is none
 }
 
-test "nor is one with like terms in a lane" {
+test "an equation with like terms in a lane isn't finished" {
   expect form_of(each("xx + 3x + 7x = 39", "xx + xx = 8")) is none
 }
 

@@ -34,14 +34,16 @@ test "balancing takes the smaller term from both sides, whichever is chosen" {
   expect after("100 + 2xx = 58 + 20x", :balance, each(0, 2)) == "42 + 2xx = 20x"
 }
 
-test "equal terms both go" { expect after("xx + 3x = 3x + 9", :balance, 1) == "xx = 9" }
+test "balancing equal terms takes both away" {
+  expect after("xx + 3x = 3x + 9", :balance, 1) == "xx = 9"
+}
 
 test "shortfalls stay under what's left of a balanced amount, in their order" {
   expect after("xx + 17 = 287 - 2xx - 27x", :balance, each(1, 2)) == "xx = 270 - 2xx - 27x"
   expect after("40 - x + 2x - 4 = 6 + 6x", :balance, each(0, 4)) == "34 - x + 2x - 4 = 6x"
 }
 
-test "what's left has to be larger than its shortfalls, whichever amount is chosen" {
+test "what a balancing leaves has to be larger than its shortfalls, whichever amount is chosen" {
   // The root is 2 in the first three, and leaves two dirhams, none and two too few.
   expect after("11 - x + 3x = 7 + 2xx", :balance, each(0, 3)) == "4 - x + 3x = 2xx"
   expect after("10 - x + 4x = 8 + 2xx", :balance, each(0, 3)) fails :leaves_too_little
@@ -49,11 +51,11 @@ test "what's left has to be larger than its shortfalls, whichever amount is chos
   expect after("100 - 20x + 2xx = 58", :balance, each(0, 3)) fails :leaves_too_little
 }
 
-test "its shortfalls count together" {
+test "in a balancing, an amount's shortfalls count together" {
   expect after("10 - x - xx + 2x = 4 + xx", :balance, each(0, 4)) fails :leaves_too_little
 }
 
-test "that holds at both roots" {
+test "a balancing has to leave enough at both roots" {
   // They're 1 and 2 in each. Only the higher is at fault in the first, and the lower in the second.
   expect after("4 - x + xx = 2 + 2x", :balance, each(0, 3)) fails :leaves_too_little
   expect after("2xx - x + 2 = xx + 2x", :balance, each(0, 3)) fails :leaves_too_little
@@ -84,7 +86,7 @@ test "roots are scaled only if there are no squares" {
   expect after("10x - xx = 21", :scale, 0) fails :nothing_to_scale
 }
 
-test "another term is called for only if it can be scaled" {
+test "a refusal says to scale another term only if one can be scaled" {
   expect after("xx + 10x = 39", :scale, each(1, 2)) fails :nothing_to_scale
   expect after("40 - 2xx = 2x", :scale, each(0, 2)) fails :nothing_to_scale
   expect after("x + 3 = 7", :scale, each(1, 2)) fails :nothing_to_scale

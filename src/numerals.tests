@@ -1,6 +1,6 @@
 import ./reading { ratio, read_number }
 
-test "whole numbers" {
+test "whole numbers are spelled in words" {
   expect [0, 7, 19, 20, 39, 99].map(number => cardinal(number))
     == ["nothing", "seven", "nineteen", "twenty", "thirty-nine", "ninety-nine"]
   expect cardinal(100) == "one hundred"
@@ -10,7 +10,7 @@ test "whole numbers" {
     .starts_with("nine quintillion two hundred twenty-three quadrillion")
 }
 
-test "fractions" {
+test "fractions are spelled in words" {
   expect spell(Fraction(1, 2)) == "a half"
   expect spell(Fraction(2, 3)) == "two thirds"
   expect spell(Fraction(25, 4)) == "six and a quarter"
@@ -20,7 +20,7 @@ test "fractions" {
   expect spell(Fraction(7, 121)) == "seven one-hundred-twenty-firsts"
 }
 
-test "ordinals" {
+test "ordinals are spelled in words" {
   expect [5, 9, 12, 20, 22, 24, 100].map(number => ordinal(number))
     == ["fifth", "ninth", "twelfth", "twentieth", "twenty-second", "twenty-fourth", "one-hundredth"]
 }

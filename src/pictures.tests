@@ -11,7 +11,7 @@ test "a picture has a mark for each whole one, and a scrap for any fraction" {
   }
 }
 
-test "at another scale, a mark stands for that many, and the picture ends with the scale" {
+test "at a scale over 1, a mark stands for that many, and the picture ends with the scale" {
   (kind, bottom, scale) = (each(Kind.all), each(1, 2, 7), each(2, 5, 10, 100))
   for top in 1..=800 {
     text = draw(Quantity { kind, amount: Fraction(top, bottom) }, scale)

@@ -25,7 +25,7 @@ test "a kind can't be repeated among a lane's amounts, or within a pile" {
   expect accepts(text) fails :repeats_a_kind
 }
 
-test "but it may fall short under two amounts, and be an amount beside them" {
+test "a kind may fall short under two amounts, and be an amount beside them" {
   expect accepts("9 - x + xx - x + x = 11")
 }
 
