@@ -8,6 +8,14 @@ import ./player { Key, Keys, Player, down, draw_problem, flowing, right, typed, 
 import ./reading { Row, labels, read_lanes, rows_of }
 import ./words
 
+fn rows_on(screen: Str) -> List<Text> { screen.lines().map(line => "{line.trim()}") }
+
+fn rows_under_lanes(screen: Str) -> List<Text> {
+  rows = rows_on(screen)
+  border = rows.find_last_where(row => row.contains("╯")) else panic("no lanes in {screen}")
+  rows[border + 1..]
+}
+
 // At 80 by 24.
 
 test "at 80 by 24, no words are cut off at any step of the hints" {
@@ -111,6 +119,26 @@ test "a short screen's ellipsis never lands on a picture that fills its row" {
   }
 }
 
+test "under 66 columns the lanes are stacked, and the sentence gives up its rows for that" {
+  var player = Player.seeded(4821, 4)
+  wide = player.resize((66, 14))
+  expect labels(wide) == [["1 square", "└ less 8 roots", "27 dirhams"], ["36 dirhams"]]
+  expect wide.contains("│ ══ │")
+    and flowing(wide)
+      .contains("A square less eight roots, and twenty-seven dirhams equal thirty-six dirhams.")
+
+  narrow = player.resize((65, 14))
+  expect labels(narrow) == [["1 square", "└ less 8 roots", "27 dirhams", "36 dirhams"], []]
+  expect rows_on(narrow)[6] == "equal"
+  below = rows_under_lanes(narrow)
+  expect below[0].starts_with("A square less eight roots") and below[0].ends_with("…")
+  expect below[1..] == [
+    "Bring the equation to one of the six forms.",
+    "←↑↓→ point  r restore  b balance  s scale  u undo",
+    "h hint  n next  p previous  ? help  q quit",
+  ]
+}
+
 // A window that's too short.
 
 const taller = "Make the window taller."
@@ -140,6 +168,22 @@ test "a window that's too short says so, and no move is made in it" {
   _ = player.resize((60, 10))
   _ = player.press("u")
   expect player.resize((80, 24)).contains("You restored") and player.app.work.steps.size == 1
+}
+
+test "a window that's too short gives its rows to the message, the heading and then the keys" {
+  var player = Player.seeded(4821, 4)
+  heading = "Restore and Balance   Puzzle 4   0 of 6 forms reached   seed 4821"
+  expect rows_on(player.resize((80, 1))) == [taller]
+  expect rows_on(player.resize((80, 2))) == [heading, taller]
+  expect rows_on(player.resize((80, 3))) == [heading, taller, "n next  p previous  ? help  q quit"]
+}
+
+test "a move can make the lanes too tall, and can't be undone until the window grows" {
+  var player = Player.taught("10 dirhams less 1 root = 2 squares and 7 dirhams", size: (80, 7))
+  short = player.press("{down}r")
+  expect short.contains(taller) and player.press("u") == short
+  expect labels(player.resize((80, 8))) == [["10 dirhams"], ["2 squares", "7 dirhams", "1 root"]]
+  expect labels(player.press("u")) == [["10 dirhams", "└ less 1 root"], ["2 squares", "7 dirhams"]]
 }
 
 test "n, p, the help and quitting still work in a window that's too short" {
@@ -234,6 +278,34 @@ test "on a short screen, each hint of a problem with a pair is whole, and so are
   }
 
   expect flowing(player.press("")).contains("The root is three, or else seven.")
+}
+
+test "after the roots, rows go to the account, the keys, a blank row in the lanes and the account" {
+  var player = Player.taught("2 roots = 8 dirhams")
+  _ = player.press("s")
+  answer = "Form 3: roots equal numbers. The root is four."
+  steps = "Your steps (1 move, the fewest possible)"
+  start = "At the start, two roots equal eight dirhams."
+  legend = "↑↓ scroll  n next  p previous  u undo  ? help  q quit"
+  cases: List<(Int, Int, List<Str>)> = [
+    (6, 1, [answer, steps]),
+    (7, 1, [answer, steps, legend]),
+    (8, 2, [answer, steps, legend]),
+    (9, 2, [answer, steps, start, legend]),
+  ]
+  for (rows, lane_rows, below) in cases {
+    screen = player.resize((80, rows))
+    expect rows_on(screen).count(row => row.starts_with("│")) == lane_rows
+    expect rows_under_lanes(screen).map(row => flowing(row)) == below.map(row => flowing(row))
+  }
+}
+
+test "a form's title is cut short for the roots, and then left out" {
+  var player = Player.taught("(100 dirhams and 2 squares) less 20 roots = 58 dirhams")
+  _ = player.press("hrhbhs")
+  expect rows_under_lanes(player.resize((36, 11)))
+    == ["Form 5: squares and numbers equal…", "The root is three, or else seven."]
+  expect rows_under_lanes(player.resize((30, 11))) == ["The root is three, or else", "seven."]
 }
 
 // The rows that a text takes, if each has as many of its words as fit. No word here has a hyphen.

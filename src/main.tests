@@ -4,6 +4,8 @@ import system { FakeDisk, FakeEnv, FakeLog, FakeStdin, FakeStdout }
 import unix { FakeStderr, FakeTerminal }
 import extra/tui
 import ./lesson { sample }
+import ./player { flowing }
+import ./reading { labels }
 
 with Env = FakeEnv.new(),
   Fs, Disk, FileInfo, FileControl = FakeDisk.new(),
@@ -46,7 +48,32 @@ test "with no seed, the game draws one of four digits at most, and shows it" {
   Random.below.answer_next(drawn)
   Stdin.after(1s, "q")
   expect main() == 0 and Random.below.calls[0].args.n == 10_000
-  expect last_screen().words().list().join(" ").contains("seed {drawn} ")
+  expect flowing(last_screen()).contains("seed {drawn} ")
+}
+
+test "a seed may be negative" {
+  run_as_written()
+  Env.arguments = ["--seed", "-5"]
+  Stdin.after(1s, "q")
+  expect main() == 0
+  screen = last_screen()
+  expect labels(screen) == [["9 roots", "└ less 19 dirhams", "1 square"], ["17 dirhams"]]
+  expect screen.lines()[0].trim().ends_with("seed -5")
+}
+
+test "a negative seed's puzzle can be finished" {
+  run_as_written()
+  Env.arguments = ["--seed", "-5"]
+  Stdin.after(1s, "hr")
+  Stdin.after(2s, "q")
+  expect main() == 0 and last_screen().contains("The root is three.")
+}
+
+test "a bad option gets one line on standard error and status 2, and nothing is played" {
+  run_as_written()
+  Env.arguments = each("--seed abc", "--lesson", "--level 3").words().map(word => "{word}")
+  expect main() == 2 and Stdout.out.is_empty()
+  expect Log.lines.size + Stderr.bytes.count(byte => byte == '\n') == 1
 }
 
 test "there's no puzzle 0" {
