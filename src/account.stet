@@ -3,10 +3,11 @@ import extra/term_ui as ui
 import extra/tui { Run, Style }
 import ./attempt { Attempt, Finish }
 import ./moves
+import ./styles { bold }
 import ./words
 
-const bold = Style { bold: true }
-const margin_columns = 4
+// Each entry is indented this far, to leave room for a step's number.
+const mark_columns = 4
 
 // The form's title, and the roots.
 pub fn answer(end: Finish) -> (Run, Run) {
@@ -49,7 +50,7 @@ fn score(work: Attempt) -> Text {
 
 fn entry(mark: Str, text: Str) {
   ui.row(() => {
-    ui.label(mark, width: :fixed(margin_columns))
+    ui.label(mark, width: :fixed(mark_columns))
     ui.text(text, width: :fill)
   })
 }

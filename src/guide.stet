@@ -2,6 +2,7 @@
 import extra/term_ui as ui
 import extra/tui { Style }
 import ./forms { Form }
+import ./styles { bold, faint }
 
 const simple_form_columns = 30
 
@@ -46,11 +47,7 @@ pub fn show_forms(reached: Set<Form>) {
 }
 
 fn show_form(form: Form, is_reached: Bool) {
-  (mark, style) = if is_reached {
-    ("◆", Style { color: :green })
-  } else {
-    ("◇", Style { dim: true })
-  }
+  (mark, style) = if is_reached { ("◆", Style { color: :green }) } else { ("◇", faint) }
 
   ui.label("{mark} {form.number()} {form.title}", style: style)
 }
@@ -58,13 +55,13 @@ fn show_form(form: Form, is_reached: Bool) {
 pub fn show_help() {
   ui.scroll("help", () => {
     for (title, text) in sections {
-      ui.text(title, style: Style { bold: true })
+      ui.text(title, style: bold)
       ui.text(text)
       ui.label("")
     }
 
     // A small screen has no other list of them.
-    ui.text("The six forms", style: Style { bold: true })
+    ui.text("The six forms", style: bold)
     for form in Form.all { ui.text("{form.number()} {form.title}") }
   })
 }

@@ -4,107 +4,115 @@ import extra/tui { Run, Style }
 import ./attempt { Attempt }
 import ./equation { Equation, Kind, Place, Quantity, Side }
 import ./fraction { Positive }
+import ./measures { Screen }
 import ./pictures { Slot }
+import ./styles { bold }
 import ./words
 
-// On a narrower screen, one lane goes above the other.
-const side_by_side_columns = 66
 const label_columns = 19
 const border_rows = 2
 
-// What else takes up the screen's width, beside the labels and the pictures.
-const margin_columns = 2   // the page's, on both sides
-const between_columns = 4  // the equals sign, and a gap on each side of it
+// What else takes up a lane's width, beside the labels and the pictures.
 const border_columns = 2
 const pointer_columns = 1
 const space_columns = 1  // before a picture
 
+// What's between the lanes: the equals sign with a gap on each side, or else a row for "equal".
+const sign_columns = 2
+const gap_columns = 1
+const between_columns = sign_columns + 2 * gap_columns
+const between_rows = 1
+
 // A kind that has no scale has no pictures.
 type Scales = Map<Kind, Positive?>
 
-// The fewest rows that show every term, on a screen that has this many columns.
-pub fn height(sides: Equation, columns: Size) -> Size {
+// The fewest rows that show every term.
+pub fn height(sides: Equation, screen: Screen) -> Size {
   (left_rows, right_rows) = (sides.places(:left).size, sides.places(:right).size)
-  if columns < side_by_side_columns {
-    left_rows + 1 + right_rows + 2 * border_rows
-  } else {
-    max(left_rows, right_rows) + border_rows
+  match screen.arrangement {
+    :side_by_side => max(left_rows, right_rows) + border_rows
+    :stacked => left_rows + between_rows + right_rows + 2 * border_rows
   }
 }
 
 // Side by side, the lanes are at least `rows` tall. Their height is fixed, so on a short screen
 // it's the rest of the page that's cut, and not a term.
-pub fn show(work: Attempt, cursor: Place?, columns: Size, rows: Size) {
-  (sides, scales) = (work.current(), choose_scales(work, columns))
-  if columns < side_by_side_columns {
-    ui.column(height: :fixed(height(sides, columns)), () => {
-      show_lane(sides, :left, cursor, columns, scales)
+pub fn show(work: Attempt, cursor: Place?, screen: Screen, rows: Size) {
+  (sides, scales) = (work.current(), choose_scales(work, screen))
+  needed = height(sides, screen)
+  match screen.arrangement {
+    :side_by_side => ui.row(
+      height: :fixed(max(rows + border_rows, needed)),
+      gap: gap_columns,
+      () => {
+        show_lane(sides, :left, cursor, screen, scales)
+        ui.column(width: :fixed(sign_columns), padding: (0, 1), () => ui.label("══", style: bold))
+        show_lane(sides, :right, cursor, screen, scales)
+      },
+    )
+    :stacked => ui.column(height: :fixed(needed), () => {
+      show_lane(sides, :left, cursor, screen, scales)
       ui.label("equal", align: :center)
-      show_lane(sides, :right, cursor, columns, scales)
-    })
-  } else {
-    ui.row(height: :fixed(max(rows + border_rows, height(sides, columns))), gap: 1, () => {
-      show_lane(sides, :left, cursor, columns, scales)
-      ui.column(width: :fixed(2), padding: (0, 1), () => ui.label("══", style: Style {
-        bold: true,
-      }))
-
-      show_lane(sides, :right, cursor, columns, scales)
+      show_lane(sides, :right, cursor, screen, scales)
     })
   }
 }
 
-fn show_lane(sides: Equation, side: Side, cursor: Place?, columns: Size, scales: Scales) {
+fn show_lane(sides: Equation, side: Side, cursor: Place?, screen: Screen, scales: Scales) {
   border = Style { dim: cursor?.side != side }
   ui.panel("", width: :fill, border_style: border, () => {
     for place in sides.places(side) {
-      ui.styled_text(term_row(sides, place, cursor == place, columns, scales), wraps: false)
+      ui.styled_text(term_row(sides, place, cursor == place, screen, scales), wraps: false)
     }
   })
 }
 
 // The earlier equations count too, so that a step that shrinks an amount shrinks its picture.
-fn choose_scales(work: Attempt, columns: Size) -> Scales {
-  var slots = slots_of(work.start, columns)
-  for step in work.steps { slots.append(slots_of(step.after, columns)) }
+fn choose_scales(work: Attempt, screen: Screen) -> Scales {
+  var slots = slots_of(work.start, screen)
+  for step in work.steps { slots.append(slots_of(step.after, screen)) }
   Map.of(Kind.all, kind => (kind, pictures.choose_scale(kind, slots)))
 }
 
-fn slots_of(sides: Equation, columns: Size) -> List<Slot> {
+fn slots_of(sides: Equation, screen: Screen) -> List<Slot> {
   sides.all_places().map(place => Slot {
     quantity: sides.quantity(sides.term_at(place)),
-    columns: row_columns(place.side, columns)
-      - (pointer_columns + term_text(sides, place, columns).char_count() + space_columns),
+    columns: row_columns(place.side, screen)
+      - (pointer_columns + term_text(sides, place, screen).char_count() + space_columns),
   })
 }
 
-// The columns inside a lane's border, on a screen that has this many. If there's an odd one to
-// share, the layout gives it to the right lane.
-fn row_columns(side: Side, columns: Size) -> Int {
-  if columns < side_by_side_columns { return columns - margin_columns - border_columns }
-  both = columns - margin_columns - between_columns
-  (if side is :left { both / 2 } else { both - both / 2 }) - border_columns
+// The columns inside a lane's border. If there's an odd one to share, term_ui gives it to the right
+// lane.
+fn row_columns(side: Side, screen: Screen) -> Int {
+  both = screen.page_columns - between_columns
+  lane_columns = match screen.arrangement {
+    :side_by_side => if side is :left { both / 2 } else { both - both / 2 }
+    :stacked => screen.page_columns
+  }
+
+  lane_columns - border_columns
 }
 
 fn term_row(
   sides: Equation,
   place: Place,
   is_chosen: Bool,
-  columns: Size,
+  screen: Screen,
   scales: Scales,
 ) -> List<Run> {
   quantity = sides.quantity(sides.term_at(place))
   color = if place.spot is :shortfall(_) { :red } else { pictures.color_of(quantity.kind) }
   picture = scales[quantity.kind].map(scale => " {pictures.draw(quantity, scale)}") else ""
   [
-    Run { text: if is_chosen { "▸" } else { " " }, style: Style { bold: true } },
-    Run { text: term_text(sides, place, columns), style: Style { color, reverse: is_chosen } },
+    Run { text: if is_chosen { "▸" } else { " " }, style: bold },
+    Run { text: term_text(sides, place, screen), style: Style { color, reverse: is_chosen } },
     Run { text: picture, style: Style { color } },
   ]
 }
 
 // The padding lines the pictures up. It stops at the border, or the row would end in an ellipsis.
-fn term_text(sides: Equation, place: Place, columns: Size) -> Text {
+fn term_text(sides: Equation, place: Place, screen: Screen) -> Text {
   pile = sides.lane(place.side).piles[place.pile]
   branch = match place.spot {
     :amount => if pile.partner is none { "" } else { "┌ " }
@@ -112,7 +120,7 @@ fn term_text(sides: Equation, place: Place, columns: Size) -> Text {
     :shortfall(at) => if at + 1 < pile.shortfalls.size { "├ less " } else { "└ less " }
   }
 
-  width = (row_columns(place.side, columns) - pointer_columns).clamp(0, label_columns)
+  width = (row_columns(place.side, screen) - pointer_columns).clamp(0, label_columns)
   "{branch}{label(sides.quantity(sides.term_at(place)))}".pad_end(width)
 }
 

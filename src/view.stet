@@ -7,41 +7,35 @@ import ./attempt { Finish }
 import ./forms { Form }
 import ./guide
 import ./lanes
+import ./measures { Screen }
 import ./notices
+import ./styles { bold, faint }
 import ./words
 
 // Three piles and three shortfalls, so that the lanes keep their size as terms move.
 const lane_rows = 6
 
-// A smaller screen does without the list of forms, the lanes' spare rows and the gaps.
-const roomy_columns = 80
-const roomy_rows = 24
-
 // A puzzle is shown only if it has this many rows for what's said under the lanes.
 const min_rows_below = 2
 
 const heading_rows = 1
-const padding_columns = 1
-
-const bold = Style { bold: true }
-const faint = Style { dim: true }
 
 // This runs again after every key, so the state changes only inside a handler.
 pub fn show(edit app: App) {
   ui.with_size((columns, rows) => {
-    is_roomy = columns >= roomy_columns and rows >= roomy_rows
-    rows_below = rows - heading_rows - lanes.height(app.work.current(), columns)
+    screen = Screen(columns, rows)
+    rows_below = rows - heading_rows - lanes.height(app.work.current(), screen)
     ui.column(
       height: :fill,
-      gap: if is_roomy { 1 } else { 0 },
-      padding: (padding_columns, 0),
+      gap: if screen.is_roomy { 1 } else { 0 },
+      padding: (measures.margin_columns, 0),
       () => {
         if app.is_reading_help {
           help_page(edit app)
         } else if rows_below < min_rows_below {
-          waiting_page(app, columns, rows)
+          waiting_page(app, screen)
         } else {
-          puzzle_page(edit app, columns, rows_below, is_roomy)
+          puzzle_page(edit app, screen, rows_below)
         }
       },
     )
@@ -61,9 +55,9 @@ fn help_page(edit app: App) {
 }
 
 // It stands in for a puzzle that has no room, and takes none of that puzzle's keys.
-fn waiting_page(app: App, columns: Size, rows: Size) {
+fn waiting_page(app: App, screen: Screen) {
   message = [Run { text: "Make the window taller.", style: bold }]
-  spare_rows = rows - wrapped_rows(message, columns)
+  spare_rows = screen.rows - wrapped_rows(message, screen)
   if spare_rows >= heading_rows { heading(app) }
   ui.styled_text(message)
   cut_to(spare_rows - heading_rows, () => {
@@ -73,9 +67,9 @@ fn waiting_page(app: App, columns: Size, rows: Size) {
   if app.work.finish() is not none { account.hide(app.number) }
 }
 
-// How many rows a paragraph takes, on a screen that has this many columns.
-fn wrapped_rows(runs: [Run], columns: Size) -> Size {
-  tui.wrap(runs, max(columns - 2 * padding_columns, 1)).size
+// How many rows a paragraph takes.
+fn wrapped_rows(runs: [Run], screen: Screen) -> Size {
+  tui.wrap(runs, max(screen.page_columns, 1)).size
 }
 
 // What needs more rows than this ends in an ellipsis, or is left out if there are none.
@@ -83,12 +77,12 @@ fn cut_to(rows: Int, children: fn()) {
   if rows > 0 { ui.column(height: :at_most(rows), children) }
 }
 
-fn puzzle_page(edit app: App, columns: Size, rows_below: Size, is_roomy: Bool) {
+fn puzzle_page(edit app: App, screen: Screen, rows_below: Size) {
   heading(app)
   if app.work.finish() is some(end) {
-    ending(app, end, columns, rows_below)
+    ending(app, end, screen, rows_below)
   } else {
-    board(edit app, columns, rows_below, is_roomy)
+    board(edit app, screen, rows_below)
   }
 
   if is_letter('u') { app.undo() }
@@ -113,16 +107,16 @@ fn heading(app: App) {
 
 // The answer stays in sight, and the account below it scrolls. On a short screen the rows go to the
 // roots, the form's title, a row of the account and the keys, in that order.
-fn ending(app: App, end: Finish, columns: Size, rows_below: Size) {
+fn ending(app: App, end: Finish, screen: Screen, rows_below: Size) {
   (title, roots) = account.answer(end)
-  spare_rows = rows_below - wrapped_rows([title, roots], columns)
+  spare_rows = rows_below - wrapped_rows([title, roots], screen)
   ui.column(() => {
     // Lanes of one term each have a blank row, once the account and the keys have one too.
-    lanes.show(app.work, none, columns, if spare_rows > 2 { 2 } else { 0 })
+    lanes.show(app.work, none, screen, if spare_rows > 2 { 2 } else { 0 })
     if spare_rows >= 0 {
       ui.styled_text([title, roots])
     } else {
-      cut_to(rows_below - wrapped_rows([roots], columns), () => ui.styled_text([title]))
+      cut_to(rows_below - wrapped_rows([roots], screen), () => ui.styled_text([title]))
       ui.styled_text([roots])
     }
   })
@@ -143,13 +137,13 @@ fn ending(app: App, end: Finish, columns: Size, rows_below: Size) {
   ]))
 }
 
-fn board(edit app: App, columns: Size, rows_below: Size, is_roomy: Bool) {
-  lanes.show(app.work, app.cursor, columns, if is_roomy { lane_rows } else { 0 })
+fn board(edit app: App, screen: Screen, rows_below: Size) {
+  lanes.show(app.work, app.cursor, screen, if screen.is_roomy { lane_rows } else { 0 })
 
   // A hint or a refusal has its rows first, or the key that asked for it would seem to do nothing.
   notice = [notices.line(app)]
   comes_first = app.notice.is_about_the_cursor() or app.notice is :nothing_to_undo
-  spare_rows = rows_below - if comes_first { wrapped_rows(notice, columns) } else { 0 }
+  spare_rows = rows_below - if comes_first { wrapped_rows(notice, screen) } else { 0 }
   has_sentence = spare_rows > 1  // A single row goes to the keys.
 
   // The longest sentence needs every row down to the notice, so there's no gap between them. On a
@@ -163,7 +157,7 @@ fn board(edit app: App, columns: Size, rows_below: Size, is_roomy: Bool) {
     ui.styled_text(notice)
   })
 
-  if is_roomy { guide.show_forms(app.reached) }
+  if screen.is_roomy { guide.show_forms(app.reached) }
   cut_to(spare_rows - Int(has_sentence), () => {
     keys([("←↑↓→", "point"), ("r", "restore"), ("b", "balance"), ("s", "scale"), ("u", "undo")])
     keys([("h", "hint"), ("n", "next"), ("p", "previous"), ("?", "help"), ("q", "quit")])
