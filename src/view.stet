@@ -1,4 +1,4 @@
-// What the screen shows, and what each key does.
+// Chooses the page that the screen shows, and draws it.
 import extra/term_ui as ui
 import extra/tui { Run, Style }
 import ./account
@@ -6,6 +6,7 @@ import ./app { App }
 import ./attempt { Finish }
 import ./forms { Form }
 import ./guide
+import ./keys
 import ./lanes
 import ./measures { Screen }
 import ./notices
@@ -20,7 +21,6 @@ const min_rows_below = 2
 
 const heading_rows = 1
 
-// This runs again after every key, so the state changes only inside a handler.
 pub fn show(edit app: App) {
   ui.with_size((columns, rows) => {
     screen = Screen(columns, rows)
@@ -41,17 +41,14 @@ pub fn show(edit app: App) {
     )
   })
 
-  if not app.is_reading_help and is_letter('n') { app.next_puzzle() }
-  if not app.is_reading_help and is_letter('p') { app.previous_puzzle() }
-  if ui.is_pressed(:char('?')) { app.is_reading_help = not app.is_reading_help }
-  if is_letter('q') { ui.quit() }
+  keys.handle_anywhere(edit app)
 }
 
 fn help_page(edit app: App) {
   heading(app)
   guide.show_help()
-  keys([("↑↓", "scroll"), ("?", "back"), ("q", "quit")])
-  if ui.is_pressed(:escape) { app.is_reading_help = false }
+  keys.list_for_help()
+  keys.handle_help(edit app)
 }
 
 // It stands in for a puzzle that has no room, and takes none of that puzzle's keys.
@@ -60,10 +57,7 @@ fn waiting_page(app: App, screen: Screen) {
   spare_rows = screen.rows - wrapped_rows(message, screen)
   if spare_rows >= heading_rows { heading(app) }
   ui.styled_text(message)
-  cut_to(spare_rows - heading_rows, () => {
-    keys([("n", "next"), ("p", "previous"), ("?", "help"), ("q", "quit")])
-  })
-
+  cut_to(spare_rows - heading_rows, () => keys.list_for_waiting())
   if app.work.finish() is not none { account.hide(app.number) }
 }
 
@@ -85,7 +79,7 @@ fn puzzle_page(edit app: App, screen: Screen, rows_below: Size) {
     board(edit app, screen, rows_below)
   }
 
-  if is_letter('u') { app.undo() }
+  keys.handle_undo(edit app)
 }
 
 fn heading(app: App) {
@@ -127,14 +121,7 @@ fn ending(app: App, end: Finish, screen: Screen, rows_below: Size) {
     account.hide(app.number)
   }
 
-  cut_to(spare_rows - 1, () => keys([
-    ("↑↓", "scroll"),
-    ("n", "next"),
-    ("p", "previous"),
-    ("u", "undo"),
-    ("?", "help"),
-    ("q", "quit"),
-  ]))
+  cut_to(spare_rows - 1, () => keys.list_for_ending())
 }
 
 fn board(edit app: App, screen: Screen, rows_below: Size) {
@@ -158,33 +145,6 @@ fn board(edit app: App, screen: Screen, rows_below: Size) {
   })
 
   if screen.is_roomy { guide.show_forms(app.reached) }
-  cut_to(spare_rows - Int(has_sentence), () => {
-    keys([("←↑↓→", "point"), ("r", "restore"), ("b", "balance"), ("s", "scale"), ("u", "undo")])
-    keys([("h", "hint"), ("n", "next"), ("p", "previous"), ("?", "help"), ("q", "quit")])
-  })
-
-  if ui.is_pressed(:up) { app.move_cursor(-1) }
-  if ui.is_pressed(:down) { app.move_cursor(1) }
-  if ui.is_pressed(:left) { app.cross_to(:left) }
-  if ui.is_pressed(:right) { app.cross_to(:right) }
-  if is_letter('r') { app.act(:restore) }
-  if is_letter('b') { app.act(:balance) }
-  if is_letter('s') { app.act(:scale) }
-  if is_letter('h') { app.hint() }
-}
-
-fn keys(meanings: [(Str, Str)]) {
-  var runs = List<Run>()
-  for (key, meaning) in meanings {
-    if not runs.is_empty() { runs.push(Run { text: "  " }) }
-    runs.push(Run { text: key, style: bold })
-    runs.push(Run { text: " {meaning}", style: faint })
-  }
-
-  ui.styled_text(runs)
-}
-
-// Works with Caps Lock on, too.
-fn is_letter(letter: Char) -> Bool {
-  ui.is_pressed(:char(letter)) or ui.is_pressed(:char(letter.upper_ascii()))
+  cut_to(spare_rows - Int(has_sentence), () => keys.list_for_board())
+  keys.handle_board(edit app)
 }
