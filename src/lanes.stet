@@ -23,6 +23,13 @@ const gap_columns = 1
 const between_columns = sign_columns + 2 * gap_columns
 const between_rows = 1
 
+// Side by side, lanes with few terms are filled out with blank rows, to at least this many rows.
+pub table Padding | rows: Size {
+  tight           | 0
+  slight          | 2  // a blank row under a lone term
+  full            | 6  // three piles and three shortfalls, so that the lanes keep their size as terms move
+}
+
 // A kind that has no scale has no pictures.
 type Scales = Map<Kind, Positive?>
 
@@ -35,21 +42,18 @@ pub fn height(sides: Equation, screen: Screen) -> Size {
   }
 }
 
-// Side by side, the lanes are at least `rows` tall. Their height is fixed, so on a short screen
-// it's the rest of the page that's cut, and not a term.
-pub fn show(work: Attempt, cursor: Place?, screen: Screen, rows: Size) {
+// The lanes' height is fixed, so on a short screen it's the rest of the page that's cut, and not a
+// term.
+pub fn show(work: Attempt, cursor: Place?, screen: Screen, padding: Padding) {
   (sides, scales) = (work.current(), choose_scales(work, screen))
   needed = height(sides, screen)
+  padded = max(needed, padding.rows + border_rows)
   match screen.arrangement {
-    :side_by_side => ui.row(
-      height: :fixed(max(rows + border_rows, needed)),
-      gap: gap_columns,
-      () => {
-        show_lane(sides, :left, cursor, screen, scales)
-        ui.column(width: :fixed(sign_columns), padding: (0, 1), () => ui.label("══", style: bold))
-        show_lane(sides, :right, cursor, screen, scales)
-      },
-    )
+    :side_by_side => ui.row(height: :fixed(padded), gap: gap_columns, () => {
+      show_lane(sides, :left, cursor, screen, scales)
+      ui.column(width: :fixed(sign_columns), padding: (0, 1), () => ui.label("══", style: bold))
+      show_lane(sides, :right, cursor, screen, scales)
+    })
     :stacked => ui.column(height: :fixed(needed), () => {
       show_lane(sides, :left, cursor, screen, scales)
       ui.label("equal", align: :center)
