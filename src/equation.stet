@@ -364,6 +364,12 @@ pub spec fn Lane.is_tidy(self) -> Bool {
   }
 }
 
+// Then each pile's `term` is its only amount. A pair always has a shortfall, as Pile's `where`
+// says, so this is true of any lane that has none.
+pub spec fn Lane.has_no_pairs(self) -> Bool {
+  every pile in @piles { pile.partner is none }
+}
+
 pub spec fn Equation.has_no_shortfalls(self) -> Bool {
   (every pile in @left.piles { pile.shortfalls.is_empty() })
     and every pile in @right.piles { pile.shortfalls.is_empty() }

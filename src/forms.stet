@@ -1,4 +1,6 @@
 // The six standard forms, and how a finished equation is recognized.
+part proofs/forms
+
 import ./equation { Equation, Kind, Lane, Pile, Worth }
 import ./fraction { Natural, Positive }
 
@@ -31,20 +33,13 @@ pub fn recognize(sides: Equation) -> Standard? {
   }
 
   if has_shortfall(sides.left) or has_shortfall(sides.right) { return none }
+  proof only_amounts_matter(sides)
+
+  // A pair always has a shortfall, so from here on each pile is a single term.
   (left, right) = (tally(sides.left), tally(sides.right))
   form = try (form_with(left, right) else form_with(right, left))
   leading: Kind = if form is :roots_equal_numbers { :root } else { :square }
-  proof total_of_one_pile(sides.left.piles, leading)
-  proof total_of_one_pile(sides.right.piles, leading)
   if total(sides, leading) != sides.parts_per_whole { return none }
-  proof value_by_kinds(sides.left.piles)
-  proof value_by_kinds(sides.right.piles)
-  proof total_of_one_pile(sides.left.piles, :square)
-  proof total_of_one_pile(sides.left.piles, :root)
-  proof total_of_one_pile(sides.left.piles, :number)
-  proof total_of_one_pile(sides.right.piles, :square)
-  proof total_of_one_pile(sides.right.piles, :root)
-  proof total_of_one_pile(sides.right.piles, :number)
   Standard {
     form,
     roots: total(sides, :root),
@@ -57,6 +52,8 @@ fn has_shortfall(lane: Lane) -> Bool { lane.piles.any(pile => not pile.shortfall
 
 // How many piles of squares, of roots and of numbers a lane has, which says nothing of their order.
 fn tally(lane: Lane) -> (Size, Size, Size) {
+  proved require lane.has_no_pairs()
+
   (
     lane.piles.count(pile => pile.term.kind == :square),
     lane.piles.count(pile => pile.term.kind == :root),
@@ -75,11 +72,16 @@ table form_with(first: (Size, Size, Size), second: (Size, Size, Size)) -> Form? 
 }
 
 fn total(sides: Equation, kind: Kind) -> Natural {
-  parts_of(sides.left.piles, kind) + parts_of(sides.right.piles, kind)
+  proved require sides.left.has_no_pairs() and sides.right.has_no_pairs()
+
+  parts_of(sides.left, kind) + parts_of(sides.right, kind)
 }
 
-fn parts_of(piles: [Pile], kind: Kind) -> Natural {
-  piles.sum(pile => if pile.term.kind == kind { pile.term.parts } else { 0 })
+fn parts_of(lane: Lane, kind: Kind) -> Natural {
+  proved require lane.has_no_pairs()
+  claim result == lane.amount(kind)
+
+  lane.piles.sum(pile => if pile.term.kind == kind { pile.term.parts } else { 0 })
 }
 
 // The form that an equation comes to, given how much more of each kind one lane has than the other.
@@ -143,7 +145,8 @@ spec fn has_sides(sides: Equation, one: [Kind], other: [Kind], single: Kind) -> 
   is_either_way and is_single(sides, sides.left, single) and is_single(sides, sides.right, single)
 }
 
-// The lane has one pile of each of these kinds, in any order, and nothing else.
+// The lane has one pile of each of these kinds, in any order, and nothing else. With no shortfalls
+// it has no pairs, so `term` is all of a pile, here and in `is_single`.
 spec fn has_just(lane: Lane, kinds: [Kind]) -> Bool {
   (every pile in lane.piles { pile.shortfalls.is_empty() }) and every kind: Kind {
     lane.piles.count(pile => pile.term.kind == kind) == if kinds.has(kind) { 1 } else { 0 }
@@ -154,38 +157,4 @@ spec fn is_single(sides: Equation, lane: Lane, kind: Kind) -> Bool {
   every pile in lane.piles {
     pile.term.kind != kind or pile.term.parts == sides.parts_per_whole
   }
-}
-
-proof fn total_of_one_pile(piles: [Pile], kind: Kind) {
-  spec count = piles.count(pile => pile.term.kind == kind)
-  spec parts = piles.sum(pile => if pile.term.kind == kind { pile.term.parts } else { 0 })
-  claim if count == 0 {
-    parts == 0 and every pile in piles { pile.term.kind != kind }
-  }
-
-  claim if count == 1 {
-    every pile in piles { pile.term.kind != kind or pile.term.parts == parts }
-  }
-
-  claim if count == 1 {
-    any pile in piles { pile.term.kind == kind }
-  }
-
-  if piles.size > 0 { total_of_one_pile(piles[..piles.size - 1], kind) }
-}
-
-spec fn exact_parts(piles: [Pile], kind: Kind) -> Int {
-  piles.sum(pile => if pile.term.kind == kind { pile.term.parts } else { 0 })
-}
-
-proof fn value_by_kinds(piles: [Pile]) {
-  require every pile in piles { pile.shortfalls.is_empty() }
-  claim every worth: Worth {
-    piles.sum(pile => pile.value(worth))
-      == exact_parts(piles, :square) * worth.square
-        + exact_parts(piles, :root) * worth.root
-        + exact_parts(piles, :number) * worth.number
-  }
-
-  if piles.size > 0 { value_by_kinds(piles[..piles.size - 1]) }
 }

@@ -181,6 +181,7 @@ fn multiply(edit sides: Equation, factor: (Positive, Positive)) {
 
 fn multiply_lane(edit near: Lane, factor: Positive) {
   proved require near.is_tidy() and every pile in near.piles { pile.shortfalls.is_empty() }
+  proved require near.has_no_pairs()  // So there's no partner to multiply.
   claim near.is_tidy() and every pile in near.piles { pile.shortfalls.is_empty() }
   claim every worth: Worth { near.value(worth) == factor * (old near).value(worth) }
 
