@@ -68,9 +68,9 @@ fn too_large_text(excess: TooLarge) -> Text {
 fn flaw_text(flaw: Flaw) -> Text {
   match flaw {
     :repeats_a_kind => "repeats a kind"
-    :always_true => "every number solves it"
-    :no_positive_root => "has no positive root"
-    :irrational_root => "its root isn't a fraction"
+    :unsolvable(:always_true) => "every number solves it"
+    :unsolvable(:no_positive_root) => "has no positive root"
+    :unsolvable(:irrational_root) => "its root isn't a fraction"
     :outweighed_at(root) => "at the root {root}, a shortfall isn't smaller than what it diminishes"
   }
 }

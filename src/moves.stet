@@ -4,7 +4,7 @@ part proofs/moves
 import ./equation { Equation, Kind, Lane, Pile, Place, Quantity, Side, Term, Worth }
 import ./forms { Form }
 import ./fraction { Fraction }
-import ./problem
+import ./solution
 
 pub type Action = restore | balance | scale
 pub data Move { action: Action, place: Place }
@@ -102,7 +102,7 @@ fn can_spare(sides: Equation, pile: Pile, term: Term) -> Bool {
   claim result == not would_fall_short(sides, pile, term.kind, term.parts)
 
   if pile.shortfalls.is_empty() { return true }
-  roots = problem.find_roots(sides) catch _ {
+  roots = solution.find_roots(sides) catch _ {
     prove not sides.is_sound()  // No player gets here.
     panic("every puzzle's roots are fractions")
   }

@@ -2,9 +2,8 @@
 part proofs/problem
 
 import ./equation { Equation, Kind, Lane, Pile, Worth }
-import ./forms { Standard }
 import ./fraction { Fraction }
-import ./solution
+import ./solution { Unsolvable }
 
 pub type Problem { pub readonly start: Equation, pub readonly story: Text? }
   claim @start.is_sound()
@@ -12,9 +11,7 @@ pub type Problem { pub readonly start: Equation, pub readonly story: Text? }
 // Why an equation can't be played. It gets the first of these that applies.
 pub type Flaw =
   | repeats_a_kind
-  | always_true
-  | no_positive_root
-  | irrational_root
+  | unsolvable(Unsolvable)
   | outweighed_at(Fraction)  // the lowest root at which some shortfall is too large
 
 // Fails with a Flaw.
@@ -27,7 +24,7 @@ pub fn Problem.new(take start: Equation, take story: Text? = none) -> Problem {
   claim succeeds == (start.is_sound() and not has_repeats(start))
 
   if repeats_a_kind(start.left) or repeats_a_kind(start.right) { fail Flaw.repeats_a_kind }
-  roots = find_roots(start)
+  roots = solution.find_roots(start) catch reason { fail Flaw.unsolvable(reason) }
   worths = roots.map(root => Worth.at(root))
   if worths.find_where(worth => not start.has_no_negatives(worth)) is some(at) {
     proof lowest_outweighed(start, roots, worths, at)
@@ -54,72 +51,12 @@ fn count_terms(pile: Pile, kind: Kind) -> Int {
     + pile.shortfalls.count(shortfall => shortfall.kind == kind)
 }
 
-// The positive roots in rising order. It fails with a Flaw if there's no such list of fractions.
-pub fn find_roots(sides: Equation) -> List<Fraction> {
-  claim if succeeds {
-    sides.has_roots(result) and solution.is_one_or_two_rising(result)
-  }
-
-  claim if fails Flaw(flaw) {
-    flaw is :always_true | :no_positive_root | :irrational_root and is_true_of(flaw, sides)
-  }
-
-  proof equation.tilt_by_kinds(sides)
-  (squares, roots, numbers) = (net(sides, :square), net(sides, :root), net(sides, :number))
-  if squares == 0 and roots == 0 and numbers == 0 { fail Flaw.always_true }
-  standard = forms.reduce(squares, roots, numbers) else fail Flaw.no_positive_root
-  if is_impossible(standard) {
-    proof never_level(sides)
-    fail Flaw.no_positive_root
-  }
-
-  found = solution.solve(standard) else {
-    prove every worth: Worth { not sides.is_solved_at(worth) } by {
-      if sides.is_solved_at(worth) { solution.has_a_root(sides, standard) }
-    }
-
-    fail Flaw.irrational_root
-  }
-
-  proof solution.same_roots(sides, standard, found.roots)
-  found.roots
-}
-
-// Al-Khwarizmi's own test: half the roots times itself is less than the number.
-fn is_impossible(standard: Standard) -> Bool {
-  standard.form is :squares_and_numbers_equal_roots
-    and standard.roots * standard.roots < 4 * standard.parts_per_whole * standard.numbers
-}
-
-// How many more parts of a kind the left lane comes to than the right.
-fn net(sides: Equation, kind: Kind) -> Int { held(sides.left, kind) - held(sides.right, kind) }
-
-fn held(near: Lane, kind: Kind) -> Int {
-  claim result == near.amount(kind) - near.lack(kind)
-
-  var parts = 0
-  for pile in near.piles {
-    if pile.term.kind == kind { parts += pile.term.parts }
-    if pile.partner is some(partner) and partner.kind == kind { parts += partner.parts }
-    parts -= pile.shortfalls.sum(shortfall => if shortfall.kind == kind {
-      shortfall.parts
-    } else {
-      0
-    })
-  }
-
-  parts
-}
-
 // What each flaw means, for the claims.
 
 spec fn is_true_of(flaw: Flaw, sides: Equation) -> Bool {
   match flaw {
     :repeats_a_kind => has_repeats(sides)
-    :always_true => every worth: Worth { sides.tilt(worth) == 0 }
-    :no_positive_root => always_leans(sides, 1) or always_leans(sides, -1)
-    :irrational_root => has_a_real_root(sides)
-      and every worth: Worth { not sides.is_solved_at(worth) }
+    :unsolvable(reason) => solution.is_true_of(reason, sides)
     :outweighed_at(root) => is_lowest_outweighed(sides, root)
   }
 }
@@ -135,20 +72,6 @@ spec fn is_repetitive(near: Lane) -> Bool {
       pile.shortfalls.count(shortfall => shortfall.kind == kind) > 1
     }
   }
-}
-
-// The same lane is the heavier at every positive fraction, so they aren't level in between either.
-spec fn always_leans(sides: Equation, way: Int) -> Bool {
-  every worth: Worth {
-    if worth.is_consistent() { way * sides.tilt(worth) > 0 }
-  }
-}
-
-// A positive one, by the quadratic formula: the two roots' product is negative, or else they're
-// real and their sum is positive.
-spec fn has_a_real_root(sides: Equation) -> Bool {
-  (a, b, c) = (sides.net(:square), sides.net(:root), sides.net(:number))
-  a * c < 0 or (a * b < 0 and b * b >= 4 * a * c)
 }
 
 // Some shortfall is too large at this root, and none is at any lower root.

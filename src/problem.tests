@@ -30,17 +30,19 @@ test "a kind may fall short under two amounts, and be an amount beside them" {
 }
 
 test "an equation that every number solves is refused, before its shortfalls are weighed" {
-  expect accepts(each("3x + 5 = 5 + 3x", "x - 5 = x - 5", "9 - x + x = 9")) fails :always_true
+  expect accepts(each("3x + 5 = 5 + 3x", "x - 5 = x - 5", "9 - x + x = 9")) fails Flaw.unsolvable(
+    :always_true
+  )
 }
 
 test "zero, a negative number and an imaginary one aren't roots" {
   text = each("3 = 4", "2x = x", "xx + x = x", "xx + 3x = 2x", "xx + 3x + 2 = 1", "xx + 26 = 10x")
-  expect accepts(text) fails :no_positive_root
+  expect accepts(text) fails Flaw.unsolvable(:no_positive_root)
 }
 
 test "an irrational root is told from none, in each form that can have one" {
   text = each("xx = 2", "xx + x = 1", "xx + 23 = 10x", "10x = xx + 23", "x + 1 = xx")
-  expect accepts(text) fails :irrational_root
+  expect accepts(text) fails Flaw.unsolvable(:irrational_root)
 }
 
 test "a shortfall that's too large is reported at the lowest root where it is" {

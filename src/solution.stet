@@ -1,7 +1,8 @@
-// Solves a standard form by al-Khwarizmi's recipe for it, keeping the working to show the player.
+// Finds roots. A standard form is solved by al-Khwarizmi's recipe for it, keeping the working to
+// show the player, and any other equation by the form that it comes to.
 part proofs/solution
 
-import ./equation { Equation, Worth }
+import ./equation { Equation, Kind, Lane, Worth }
 import ./forms { Form, Standard }
 import ./fraction { Fraction, Natural, Positive, zero_product }
 
@@ -21,6 +22,63 @@ pub type Working =
 
 // The roots are in rising order. Only the fifth form can have two.
 pub data Solution { working: Working, roots: List<Fraction> }
+
+// Why an equation has no list of positive fractions for its roots.
+pub type Unsolvable = always_true | no_positive_root | irrational_root
+
+// Any equation's positive roots, in rising order. It fails with an Unsolvable if there's no such
+// list of fractions.
+pub fn find_roots(sides: Equation) -> List<Fraction> {
+  claim if succeeds { sides.has_roots(result) and is_one_or_two_rising(result) }
+
+  claim if fails Unsolvable(reason) { is_true_of(reason, sides) }
+
+  proof equation.tilt_by_kinds(sides)
+  (squares, roots, numbers) = (net(sides, :square), net(sides, :root), net(sides, :number))
+  if squares == 0 and roots == 0 and numbers == 0 { fail Unsolvable.always_true }
+  standard = forms.reduce(squares, roots, numbers) else fail Unsolvable.no_positive_root
+  if is_impossible(standard) {
+    proof never_level(sides)
+    fail Unsolvable.no_positive_root
+  }
+
+  found = solve(standard) else {
+    prove every worth: Worth { not sides.is_solved_at(worth) } by {
+      if sides.is_solved_at(worth) { has_a_root(sides, standard) }
+    }
+
+    fail Unsolvable.irrational_root
+  }
+
+  proof same_roots(sides, standard, found.roots)
+  found.roots
+}
+
+// Al-Khwarizmi's own test: half the roots times itself is less than the number.
+fn is_impossible(standard: Standard) -> Bool {
+  standard.form is :squares_and_numbers_equal_roots
+    and standard.roots * standard.roots < 4 * standard.parts_per_whole * standard.numbers
+}
+
+// How many more parts of a kind the left lane comes to than the right.
+fn net(sides: Equation, kind: Kind) -> Int { held(sides.left, kind) - held(sides.right, kind) }
+
+fn held(lane: Lane, kind: Kind) -> Int {
+  claim result == lane.amount(kind) - lane.lack(kind)
+
+  var parts = 0
+  for pile in lane.piles {
+    if pile.term.kind == kind { parts += pile.term.parts }
+    if pile.partner is some(partner) and partner.kind == kind { parts += partner.parts }
+    parts -= pile.shortfalls.sum(shortfall => if shortfall.kind == kind {
+      shortfall.parts
+    } else {
+      0
+    })
+  }
+
+  parts
+}
 
 // Returns none if no fraction solves the equation, which is never so for a puzzle.
 pub fn solve(standard: Standard) -> Solution? {
@@ -190,4 +248,29 @@ spec fn ends_at_the_roots(form: Form, halving: Halving, roots: [Fraction]) -> Bo
       and roots[1].is_sum(half, side.top, side.bottom)
     else => roots.size == 1 and roots[0].is_sum(half, side.top, side.bottom)
   }
+}
+
+// What each reason for having no roots means, for the claims.
+
+pub spec fn is_true_of(reason: Unsolvable, sides: Equation) -> Bool {
+  match reason {
+    :always_true => every worth: Worth { sides.tilt(worth) == 0 }
+    :no_positive_root => always_leans(sides, 1) or always_leans(sides, -1)
+    :irrational_root => has_a_real_root(sides)
+      and every worth: Worth { not sides.is_solved_at(worth) }
+  }
+}
+
+// The same lane is the heavier at every positive fraction, so they aren't level in between either.
+spec fn always_leans(sides: Equation, way: Int) -> Bool {
+  every worth: Worth {
+    if worth.is_consistent() { way * sides.tilt(worth) > 0 }
+  }
+}
+
+// A positive one, by the quadratic formula: the two roots' product is negative, or else they're
+// real and their sum is positive.
+spec fn has_a_real_root(sides: Equation) -> Bool {
+  (a, b, c) = (sides.net(:square), sides.net(:root), sides.net(:number))
+  a * c < 0 or (a * b < 0 and b * b >= 4 * a * c)
 }
