@@ -4,7 +4,7 @@ import extra/tui { Run, Style }
 import ./attempt { Attempt, Finish }
 import ./moves
 import ./styles { bold }
-import ./words
+import ./writer
 
 // Each entry is indented this far, to leave room for a step's number.
 const mark_columns = 4
@@ -14,7 +14,7 @@ pub fn answer(end: Finish) -> (Run, Run) {
   form = end.standard.form
   (
     Run { text: "Form {form.number()}: {form.title}. ", style: bold },
-    Run { text: words.of_roots(end.solution), style: Style { color: :green, bold: true } },
+    Run { text: writer.of_roots(end.solution), style: Style { color: :green, bold: true } },
   )
 }
 
@@ -22,14 +22,14 @@ pub fn show(number: Int, story: Str?, work: Attempt, end: Finish) {
   ui.scroll(scroll_name(number), () => {
     ui.text("Your steps ({score(work)})", style: bold)
     if story is some(told) { entry("", told) }
-    entry("", "At the start, {words.of_equation(work.start)}.")
+    entry("", "At the start, {writer.of_equation(work.start)}.")
     for at, step in work.steps {
-      entry("{at + 1}.", "{words.of_deed(step.deed)} Then {words.of_equation(step.after)}.")
+      entry("{at + 1}.", "{writer.of_deed(step.deed)} Then {writer.of_equation(step.after)}.")
     }
 
     ui.label("")
     ui.text("The solution, by al-Khwarizmi's recipe", style: bold)
-    for line in words.of_working(end.standard, end.solution) { entry("", line) }
+    for line in writer.of_working(end.standard, end.solution) { entry("", line) }
   })
 }
 

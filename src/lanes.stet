@@ -7,7 +7,7 @@ import ./fraction { Positive }
 import ./measures { Screen }
 import ./pictures { Slot }
 import ./styles { bold }
-import ./words
+import ./writer
 
 const label_columns = 19
 const border_rows = 2
@@ -130,5 +130,5 @@ fn term_text(sides: Equation, place: Place, screen: Screen) -> Text {
 
 fn label(quantity: Quantity) -> Text {
   plural = if quantity.amount.is_over_one() { "s" } else { "" }
-  "{quantity.amount} {words.noun(quantity.kind)}{plural}"
+  "{quantity.amount} {writer.noun(quantity.kind)}{plural}"
 }

@@ -6,7 +6,7 @@ import ./notation { dividing_ten, write }
 import ./notices
 import ./player { Key, Keys, Player, down, draw_problem, flowing, right, typed, up }
 import ./reading { Row, labels, read_lanes, rows_of }
-import ./words
+import ./writer
 
 fn rows_on(screen: Str) -> List<Text> { screen.lines().map(line => "{line.trim()}") }
 
@@ -23,7 +23,7 @@ test "at 80 by 24, no words are cut off at any step of the hints" {
   while moves.suggest(player.app.work.current()) is some(move) {
     for keys in ["", "h"] {
       screen = flowing(player.press(keys))
-      expect screen.contains(words.sentence(words.of_equation(player.app.work.current())))
+      expect screen.contains(writer.sentence(writer.of_equation(player.app.work.current())))
       expect screen.contains(notices.line(player.app).text)
     }
 
@@ -45,7 +45,7 @@ test "at 80 by 24, the sentence and the last step are whole after any order of m
       if next.work.finish() is not none { continue }
       var player = Player(next)
       screen = flowing(player.press(""))
-      expect screen.contains(words.sentence(words.of_equation(next.work.current())))
+      expect screen.contains(writer.sentence(writer.of_equation(next.work.current())))
       expect screen.contains(notices.line(next).text)
       if seen.add(write(next.work.current())) { waiting.push(next) }
     }

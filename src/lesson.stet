@@ -1,7 +1,7 @@
 // A teacher's lesson: a problem on each line, all of which are checked before any is played.
 import unicode
 import ./problem { Flaw, Problem }
-import ./wording { TooLarge, Unreadable }
+import ./parser { TooLarge, Unreadable }
 
 const blanks = ascii_set(" \t")
 
@@ -40,8 +40,8 @@ pub fn Lesson.new(text: Str) -> Lesson {
 }
 
 fn read_problem(line: Str) -> Problem {
-  worded = wording.read_line(line)
-  Problem(worded.sides, worded.story)
+  parsed = parser.read_line(line)
+  Problem(parsed.sides, parsed.story)
 }
 
 table unreadable_text(needed: Unreadable) -> Str {
@@ -58,10 +58,10 @@ table unreadable_text(needed: Unreadable) -> Str {
 
 fn too_large_text(excess: TooLarge) -> Text {
   match excess {
-    :number => "a term's number is over {wording.max_number}"
-    :denominator => "the least common denominator is over {wording.max_denominator}"
-    :shortfalls => "a side has more than {wording.max_shortfalls} shortfalls"
-    :story => "the story is over {wording.max_story_chars} characters"
+    :number => "a term's number is over {parser.max_number}"
+    :denominator => "the least common denominator is over {parser.max_denominator}"
+    :shortfalls => "a side has more than {parser.max_shortfalls} shortfalls"
+    :story => "the story is over {parser.max_story_chars} characters"
   }
 }
 

@@ -2,7 +2,7 @@
 import extra/tui { Run, Style }
 import ./app { App }
 import ./moves { Action, Refusal }
-import ./words
+import ./writer
 
 pub fn line(app: App) -> Run {
   Run { text: notice_text(app), style: Style { bold: app.notice.is_about_the_cursor() } }
@@ -14,7 +14,7 @@ fn notice_text(app: App) -> Text {
       :seeded(_) => opening_text(app.number)
       :taught(_) => app.course.story(app.number) else plain_opening
     }
-    :did(deed) => words.of_deed(deed)
+    :did(deed) => writer.of_deed(deed)
     :refused(refusal) => refusal_text(refusal)
     :hint(action) => hint_text(action)
     :undid => "You took back your last step."

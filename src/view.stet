@@ -12,7 +12,7 @@ import ./layout
 import ./measures { Screen }
 import ./notices
 import ./styles { bold, faint }
-import ./words
+import ./writer
 
 pub fn show(edit app: App) {
   ui.with_size((columns, rows) => {
@@ -69,7 +69,7 @@ fn board(app: App, screen: Screen, rows_below: Size) {
   // The longest sentence needs every row down to the notice, so there's no gap between them.
   ui.column(height: :fill, () => {
     if plan.has_sentence {
-      sentence = words.sentence(words.of_equation(app.work.current()))
+      sentence = writer.sentence(writer.of_equation(app.work.current()))
       ui.column(height: :fill, () => ui.text(sentence, style: Style { italic: true }))
     }
 

@@ -3,14 +3,14 @@ import big { Nat }
 import unicode
 import ./equation { Equation, Kind, Lane, Pile, Term }
 import ./fraction { Fraction, Positive }
-import ./words
+import ./writer
 
 pub const max_number = 1_000
 pub const max_denominator = 1_000
 pub const max_shortfalls = 3  // on each side
 pub const max_story_chars = 150
 
-pub data Worded { story: Text?, sides: Equation }
+pub data Parsed { story: Text?, sides: Equation }
 
 // What a line needs in order to be read.
 pub type Unreadable =
@@ -31,7 +31,7 @@ data Written { kind: Kind, top: Nat, bottom: Nat }
 data Group { term: Written, partner: Written? = none, shortfalls: List<Written> = [] }
 
 // Fails with an Unreadable if any of the line is, and only otherwise with a TooLarge.
-pub fn read_line(line: Str) -> Worded {
+pub fn read_line(line: Str) -> Parsed {
   claim if succeeds { line.bytes.count_of('=') == 1 }
 
   (before, after) = line.cut_last(':')
@@ -46,7 +46,7 @@ pub fn read_line(line: Str) -> Worded {
   }
 
   if story is some(told) and told.char_count() > max_story_chars { fail TooLarge.story }
-  Worded { story, sides }
+  Parsed { story, sides }
 }
 
 fn read_story(text: Str) -> Text? {
@@ -88,7 +88,7 @@ fn Reader.term(edit self) -> Written {
   (top, bottom) = @number() else fail Unreadable.number
   if top.is_zero() or bottom.is_zero() { fail Unreadable.number }
   for kind in Kind.all {
-    if @skip(words.noun(kind)) or @skip("{words.noun(kind)}s") {
+    if @skip(writer.noun(kind)) or @skip("{writer.noun(kind)}s") {
       return Written { kind, top, bottom }
     }
   }

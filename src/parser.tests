@@ -89,8 +89,8 @@ test "a number has to be positive, and in digits" {
 
 // It's none if the number is refused.
 fn value_of(number: Str) -> Ratio? {
-  worded = read_line("{number} dirhams = 2 roots") catch _ { return none }
-  rows_of(worded.sides)[0].amount
+  parsed = read_line("{number} dirhams = 2 roots") catch _ { return none }
+  rows_of(parsed.sides)[0].amount
 }
 
 test "a mixed number is read just when it lies between its whole part and the next" {

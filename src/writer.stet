@@ -1,4 +1,4 @@
-// Equations, moves and solutions in words, which is how the first algebra was written.
+// Writes equations, moves and solutions in words, which is how the first algebra was written.
 import ./equation { Equation, Kind, Lane, Quantity }
 import ./forms { Form, Standard }
 import ./fraction { Fraction }
