@@ -146,7 +146,7 @@ fn can_scale(sides: Equation) -> Bool {
 }
 
 // The kind that has to become single: squares, or roots if there are no squares.
-pub fn leading_kind(sides: Equation) -> Kind {
+fn leading_kind(sides: Equation) -> Kind {
   if sides.left.mentions(:square) or sides.right.mentions(:square) { :square } else { :root }
 }
 
@@ -202,9 +202,9 @@ pub proof fn stuck_only_when_finished(sides: Equation) {
   claim (moves_left(sides) == 0) == any form: Form { forms.is_in_form(sides, form) }
 
   if is_stuck(sides) {
-    nothing_to_restore(sides)
-    nothing_to_balance(sides)
-    nothing_to_scale(sides)
+    no_restoring_means_restored(sides)
+    no_balancing_means_balanced(sides)
+    no_scaling_means_finished(sides)
   }
 
   if moves_left(sides) == 0 {
@@ -224,11 +224,11 @@ pub proof fn a_hint_saves_a_move(before: Equation, move: Move, step: Step) {
   claim moves_left(step.after) == moves_left(before) - 1
 
   if move.action is not :restore {
-    nothing_to_restore(before)
+    no_restoring_means_restored(before)
     like_terms_are_whole(before, move.place)
   }
 
-  if move.action is :scale { nothing_to_balance(before) }
+  if move.action is :scale { no_balancing_means_balanced(before) }
   never_negative(before)
 }
 

@@ -35,13 +35,13 @@ pub fn Problem.new(take start: Equation, take story: Text? = none) -> Problem {
   Problem { start, story }
 }
 
-fn repeats_a_kind(near: Lane) -> Bool {
-  claim result == is_repetitive(near)
-  claim result or near.is_tidy()
+fn repeats_a_kind(lane: Lane) -> Bool {
+  claim result == is_repetitive(lane)
+  claim result or lane.is_tidy()
 
   Kind.all.any(kind => {
-    near.piles.count(pile => pile.has_amount(kind)) > 1
-      or near.piles.any(pile => count_terms(pile, kind) > 1)
+    lane.piles.count(pile => pile.has_amount(kind)) > 1
+      or lane.piles.any(pile => count_terms(pile, kind) > 1)
   })
 }
 
@@ -66,8 +66,8 @@ spec fn has_repeats(sides: Equation) -> Bool {
 }
 
 // It has two amounts of one kind, or a pile with two terms of one kind.
-spec fn is_repetitive(near: Lane) -> Bool {
-  not near.is_tidy() or any pile in near.piles {
+spec fn is_repetitive(lane: Lane) -> Bool {
+  not lane.is_tidy() or any pile in lane.piles {
     any kind: Kind {
       pile.shortfalls.count(shortfall => shortfall.kind == kind) > 1
     }

@@ -58,7 +58,7 @@ pub fn build(seed: Int, number: Positive) -> Puzzle {
   form = form_of(seed, number)
   var rng = random.stream(seed, number)
   loop {
-    if attempt(form, level_of(number), edit rng) is some(puzzle) { return puzzle }
+    if draw_puzzle(form, level_of(number), edit rng) is some(puzzle) { return puzzle }
   }
 }
 
@@ -71,7 +71,7 @@ fn form_of(seed: Int, number: Positive) -> Form {
 }
 
 // Returns none if the amounts that it drew have no room for the level's shortfalls.
-fn attempt(form: Form, level: Level, edit rng: Rng) -> Puzzle? {
+fn draw_puzzle(form: Form, level: Level, edit rng: Rng) -> Puzzle? {
   claim if result is some(puzzle) { puzzle.is_built_from(form) }
 
   (goal, roots) = draw_goal(form, level.has_halves, edit rng)
@@ -106,15 +106,15 @@ fn attempt(form: Form, level: Level, edit rng: Rng) -> Puzzle? {
   Puzzle { start, goal, roots }
 }
 
-fn shuffle(edit near: Lane, edit rng: Rng) {
-  claim every worth: Worth { near.value(worth) == (old near).value(worth) }
+fn shuffle(edit lane: Lane, edit rng: Rng) {
+  claim every worth: Worth { lane.value(worth) == (old lane).value(worth) }
   claim every worth: Worth {
-    if (old near).is_positive(worth) { near.is_positive(worth) }
+    if (old lane).is_positive(worth) { lane.is_positive(worth) }
   }
 
-  claim if (old near).is_tidy() { near.is_tidy() }
+  claim if (old lane).is_tidy() { lane.is_tidy() }
 
-  rng.shuffle(edit near.piles)
+  rng.shuffle(edit lane.piles)
 }
 
 // Chooses the root first, so that the solution is always a fraction.
@@ -129,27 +129,33 @@ fn draw_goal(form: Form, has_halves: Bool, edit rng: Rng) -> (Equation, List<Fra
   var roots: List<Fraction> = [root]
   spec var drawn = 0
   (left, right) = match form {
-    :squares_equal_roots => (lane([one_square]), lane([roots_of(root_parts)]))
-    :squares_equal_numbers => (lane([one_square]), lane([numbers_of(square)]))
-    :roots_equal_numbers => (lane([roots_of(whole)]), lane([numbers_of(root_parts)]))
+    :squares_equal_roots => (lane_of([one_square]), lane_of([roots_of(root_parts)]))
+    :squares_equal_numbers => (lane_of([one_square]), lane_of([numbers_of(square)]))
+    :roots_equal_numbers => (lane_of([roots_of(whole)]), lane_of([numbers_of(root_parts)]))
     :squares_and_roots_equal_numbers => {
       count = rng.between(1, 10)
       spec drawn = count
-      (lane([one_square, roots_of(count * whole)]), lane([numbers_of(square + count * root_parts)]))
+      (
+        lane_of([one_square, roots_of(count * whole)]),
+        lane_of([numbers_of(square + count * root_parts)]),
+      )
     }
     :squares_and_numbers_equal_roots => {
       other = rng.between(1, 9)
       roots.push_unique(Fraction(other, 1))
       spec drawn = other
       (
-        lane([one_square, numbers_of(other * root_parts)]),
-        lane([roots_of(root_parts + other * whole)]),
+        lane_of([one_square, numbers_of(other * root_parts)]),
+        lane_of([roots_of(root_parts + other * whole)]),
       )
     }
     :roots_and_numbers_equal_squares => {
       count = rng.between(1, (root.top - 1) / root.bottom)  // less than the root
       spec drawn = count
-      (lane([roots_of(count * whole), numbers_of(square - count * root_parts)]), lane([one_square]))
+      (
+        lane_of([roots_of(count * whole), numbers_of(square - count * root_parts)]),
+        lane_of([one_square]),
+      )
     }
   }
 
@@ -158,7 +164,7 @@ fn draw_goal(form: Form, has_halves: Bool, edit rng: Rng) -> (Equation, List<Fra
   (goal, roots)
 }
 
-fn lane(terms: [Term]) -> Lane {
+fn lane_of(terms: [Term]) -> Lane {
   claim every kind: Kind {
     result.amount(kind) == terms.sum(term => term.parts_of(kind)) and result.lack(kind) == 0
   }
@@ -179,14 +185,14 @@ fn multiply(edit sides: Equation, factor: (Positive, Positive)) {
   sides.parts_per_whole *= factor.1
 }
 
-fn multiply_lane(edit near: Lane, factor: Positive) {
-  proved require near.is_tidy() and every pile in near.piles { pile.shortfalls.is_empty() }
-  proved require near.has_no_pairs()  // So there's no partner to multiply.
-  claim near.is_tidy() and every pile in near.piles { pile.shortfalls.is_empty() }
-  claim every worth: Worth { near.value(worth) == factor * (old near).value(worth) }
+fn multiply_lane(edit lane: Lane, factor: Positive) {
+  proved require lane.is_tidy() and every pile in lane.piles { pile.shortfalls.is_empty() }
+  proved require lane.has_no_pairs()  // So there's no partner to multiply.
+  claim lane.is_tidy() and every pile in lane.piles { pile.shortfalls.is_empty() }
+  claim every worth: Worth { lane.value(worth) == factor * (old lane).value(worth) }
 
-  for edit pile in near.piles { pile.term.parts *= factor }
-  proof multiplied((old near).piles, near.piles, factor)
+  for edit pile in lane.piles { pile.term.parts *= factor }
+  proof multiplied((old lane).piles, lane.piles, factor)
 }
 
 // Undoes a restoration: some or all of a pile leaves its lane, and becomes a shortfall under an
@@ -207,11 +213,11 @@ fn with_a_shortfall(
     }
 
     for host, pile in sides.lane(side).piles {
-      for source, far in sides.lane(side.other()).piles {
-        kind = far.term.kind
+      for source, giver in sides.lane(side.other()).piles {
+        kind = giver.term.kind
         if pile.has_amount(kind) or is_short_of(sides.lane(side), kind) { continue }
         if not is_tangled and sides.lane(side).find(kind) is not none { continue }
-        carried = amounts_to_carry(far, sides.parts_per_whole)
+        carried = amounts_to_carry(giver, sides.parts_per_whole)
           .map(parts => carry(sides, side, host, source, parts))
           .filter(after => worths.all(worth => after.has_no_negatives(worth)))
         if not carried.is_empty() { ways.push(carried) }
@@ -224,8 +230,8 @@ fn with_a_shortfall(
   if rng.below(2) == 0 { amounts.last() } else { rng.choice(amounts) }
 }
 
-fn is_short_of(near: Lane, kind: Kind) -> Bool {
-  near.piles.any(pile => pile.shortfalls.any(shortfall => shortfall.kind == kind))
+fn is_short_of(lane: Lane, kind: Kind) -> Bool {
+  lane.piles.any(pile => pile.shortfalls.any(shortfall => shortfall.kind == kind))
 }
 
 // Each whole amount that's less than the pile, and then all of it, unless it has shortfalls to

@@ -137,7 +137,7 @@ test "a seed's puzzles stay the same" {
 
 test "in the first two rounds, no lane starts with an amount and a shortfall of one kind" {
   start = build(each(0..6), each(1..=12)).start
-  for near in [start.left, start.right] {
-    expect Kind.all.all(kind => near.find(kind) is none or not is_short_of(near, kind))
+  for lane in [start.left, start.right] {
+    expect Kind.all.all(kind => lane.find(kind) is none or not is_short_of(lane, kind))
   }
 }

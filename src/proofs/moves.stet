@@ -16,7 +16,7 @@ spec fn allows_no(sides: Equation, action: Action) -> Bool {
   every place: Place { not is_allowed(sides, Move { action, place }) }
 }
 
-proof fn nothing_to_restore(sides: Equation) {
+proof fn no_restoring_means_restored(sides: Equation) {
   require allows_no(sides, :restore)
   claim is_restored(sides)
 
@@ -30,7 +30,7 @@ proof fn nothing_to_restore(sides: Equation) {
   }
 }
 
-proof fn nothing_to_balance(sides: Equation) {
+proof fn no_balancing_means_balanced(sides: Equation) {
   require is_restored(sides) and allows_no(sides, :balance)
   claim is_balanced(sides)
 
@@ -43,7 +43,7 @@ proof fn nothing_to_balance(sides: Equation) {
   }
 }
 
-proof fn nothing_to_scale(sides: Equation) {
+proof fn no_scaling_means_finished(sides: Equation) {
   require sides.is_sound()
     and is_restored(sides)
     and is_balanced(sides)
@@ -116,13 +116,13 @@ proof fn like_terms_are_whole(sides: Equation, place: Place) {
 
   require place.spot is not :shortfall(_)
 
-  spec near = sides.term_at(place)
-  claim sides.lane(place.side).amount(near.kind) == near.parts
-  claim sides.lane(place.side.other()).amount(near.kind)
-    == (like_term(sides, place.side, near.kind)?.amount(near.kind) else 0)
+  spec chosen = sides.term_at(place)
+  claim sides.lane(place.side).amount(chosen.kind) == chosen.parts
+  claim sides.lane(place.side.other()).amount(chosen.kind)
+    == (like_term(sides, place.side, chosen.kind)?.amount(chosen.kind) else 0)
 
-  pile_of_a_kind(sides.left.piles, near.kind)
-  pile_of_a_kind(sides.right.piles, near.kind)
+  pile_of_a_kind(sides.left.piles, chosen.kind)
+  pile_of_a_kind(sides.right.piles, chosen.kind)
 }
 
 proof fn never_negative(sides: Equation) {
@@ -131,25 +131,25 @@ proof fn never_negative(sides: Equation) {
   }
 }
 
-proof fn piles_of_each_kind(near: Lane) {
-  require near.is_tidy() and every pile in near.piles { pile.shortfalls.is_empty() }
-  claim is_lone_amount(near, :square)
-    and is_lone_amount(near, :root)
-    and is_lone_amount(near, :number)
+proof fn piles_of_each_kind(lane: Lane) {
+  require lane.is_tidy() and every pile in lane.piles { pile.shortfalls.is_empty() }
+  claim is_lone_amount(lane, :square)
+    and is_lone_amount(lane, :root)
+    and is_lone_amount(lane, :number)
 
-  pile_of_a_kind(near.piles, :square)
-  pile_of_a_kind(near.piles, :root)
-  pile_of_a_kind(near.piles, :number)
-  no_pairs(near.piles)
+  pile_of_a_kind(lane.piles, :square)
+  pile_of_a_kind(lane.piles, :root)
+  pile_of_a_kind(lane.piles, :number)
+  no_pairs(lane.piles)
 }
 
 // As `is_whole_amount`, for a lane with no pairs, where a pile has just its own term.
-spec fn is_lone_amount(near: Lane, kind: Kind) -> Bool {
-  (count, amount) = (near.piles.count(pile => pile.term.kind == kind), near.amount(kind))
+spec fn is_lone_amount(lane: Lane, kind: Kind) -> Bool {
+  (count, amount) = (lane.piles.count(pile => pile.term.kind == kind), lane.amount(kind))
   amount >= 0
     and count == Int(amount > 0)
-    and (count > 0) == (any pile in near.piles { pile.term.kind == kind })
-    and every pile in near.piles { pile.term.kind != kind or pile.term.parts == amount }
+    and (count > 0) == (any pile in lane.piles { pile.term.kind == kind })
+    and every pile in lane.piles { pile.term.kind != kind or pile.term.parts == amount }
 }
 
 proof fn no_pairs(piles: [Pile]) {
