@@ -85,8 +85,7 @@ fn Reader.group(edit self) -> Group {
 }
 
 fn Reader.term(edit self) -> Written {
-  (top, bottom) = @number() else fail Unreadable.number
-  if top.is_zero() or bottom.is_zero() { fail Unreadable.number }
+  (top, bottom) = @number()
   for kind in Kind.all {
     if @skip(writer.noun(kind)) or @skip("{writer.noun(kind)}s") {
       return Written { kind, top, bottom }
@@ -96,24 +95,37 @@ fn Reader.term(edit self) -> Written {
   fail Unreadable.kind
 }
 
-// The top and the bottom of a number such as 3, 25/9 or 2 7/9.
-fn Reader.number(edit self) -> (Nat, Nat)? {
-  first = try @digits()
-  if @skip("/") { return (first, try @digits()) }
+// The top and the bottom of a positive number such as 3, 25/9 or 2 7/9. Fails with an Unreadable.
+fn Reader.number(edit self) -> (Nat, Nat) {
+  first = @digits() else fail Unreadable.number
+  (top, bottom) = if @skip("/") { (first, @bottom()) } else { @whole_or_mixed(first) }
+  if top.is_zero() { fail Unreadable.number }
+  (top, bottom)
+}
+
+// Reads any fraction that follows this whole number, and adds the two.
+fn Reader.whole_or_mixed(edit self, take whole: Nat) -> (Nat, Nat) {
   top_at = @at
-  top = @digits() else return (first, Nat.from_u64(1))
-  if not @skip("/") { return none }
-  bottom = try @digits()
-  if bottom.is_zero() { return none }
+  top = @digits() else return (whole, Nat.from_u64(1))
+  if not @skip("/") { fail Unreadable.number }
+  bottom = @bottom()
 
   // Otherwise 1 000/4, which is meant for 250, would be read as 1.
   if @tokens[top_at].starts_with("0") or top.compare(bottom) >= 0 {
     fail Unreadable.proper_fraction
   }
 
-  (first.mul(bottom).add(top), bottom)
+  (whole.mul(bottom).add(top), bottom)
 }
 
+// What follows a fraction's slash.
+fn Reader.bottom(edit self) -> Nat {
+  bottom = @digits() else fail Unreadable.number
+  if bottom.is_zero() { fail Unreadable.number }
+  bottom
+}
+
+// It's none, and reads nothing, unless the next word is all digits.
 fn Reader.digits(edit self) -> Nat? {
   token = try @tokens.get(@at)
   number = try Nat.parse_decimal(token, token.size)
