@@ -93,7 +93,7 @@ fn draw_puzzle(form: Form, level: Level, edit rng: Rng) -> Puzzle? {
   worths = roots.map(root => Worth.at(root))
   for _ in 0..level.shortfalls {
     invariant start.has_solutions_of(goal) and start.is_tidy()
-    invariant every worth in worths { start.is_positive(worth) }
+    invariant every worth in worths { start.is_positive(worth) }  // No shortfall is too large.
 
     start = try with_a_shortfall(start, worths, level.is_tangled, edit rng)
   }
@@ -101,7 +101,7 @@ fn draw_puzzle(form: Form, level: Level, edit rng: Rng) -> Puzzle? {
   shuffle(edit start.left, edit rng)
   shuffle(edit start.right, edit rng)
   if rng.below(2) == 0 { swap(edit start.left, edit start.right) }
-  prove start.has_solutions_of(goal)
+  prove start.has_solutions_of(goal)  // The order of the terms and the sides doesn't matter.
   proof equation.sound_at_its_roots(start, roots, worths)
   Puzzle { start, goal, roots }
 }

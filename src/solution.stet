@@ -43,6 +43,7 @@ pub fn find_roots(sides: Equation) -> List<Fraction> {
   }
 
   found = solve(standard) else {
+    // A fraction that solved the equation would solve its form too.
     prove every worth: Worth { not sides.is_solved_at(worth) } by {
       if sides.is_solved_at(worth) { has_a_root(sides, standard) }
     }

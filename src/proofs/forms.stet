@@ -14,7 +14,7 @@ proof fn only_amounts_matter(sides: Equation) {
   equation.tilt_by_kinds(sides)
   prove every kind: Kind { sides.left.lack(kind) == 0 and sides.right.lack(kind) == 0 }
   plain_amounts(sides.left.piles)
-  plain_amounts(sides.right.piles)
+  plain_amounts(sides.right.piles)  // The right lane is like the left.
 }
 
 spec fn has_plain_amounts(lane: Lane) -> Bool {

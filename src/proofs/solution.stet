@@ -39,7 +39,7 @@ proof fn halving_follows_the_recipe(
   claim is_halving(standard, halving, roots) and is_one_or_two_rising(roots)
 
   (middle, gap) = (halving.half, halving.combined_root)
-  squared(halving.half_squared, middle, half, whole)
+  squared(halving.half_squared, middle, half, whole)  // The recipe has two squares.
   squared(halving.combined, gap, side, whole)
   added(
     halving.combined,
