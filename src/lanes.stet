@@ -24,10 +24,12 @@ const between_columns = sign_columns + 2 * gap_columns
 const between_rows = 1
 
 // Side by side, lanes with few terms are filled out with blank rows, to at least this many rows.
+// `slight` puts one under a lone term. `full` has room for three piles and three shortfalls, so
+// that the lanes keep their size as terms move.
 pub table Padding | rows: Size {
   tight           | 0
-  slight          | 2  // a blank row under a lone term
-  full            | 6  // three piles and three shortfalls, so that the lanes keep their size as terms move
+  slight          | 2
+  full            | 6
 }
 
 // A kind that has no scale has no pictures.
