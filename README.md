@@ -1,28 +1,70 @@
 # Restore and Balance
 
-A terminal puzzle about algebra before negative numbers. Carry terms between two lanes of squares,
-roots and plain numbers (dirhams) until the equation takes one of al-Khwarizmi's six forms. Then read
-the solution and your own steps in words.
+Restore and Balance is a puzzle game for the terminal. It lets students feel how algebra worked before
+there were negative numbers. An equation is shown as two lanes of squares, roots and plain numbers,
+which are counted in dirhams. You carry terms between the lanes until the equation takes one of
+al-Khwarizmi's six forms, and then you read its solution and your own steps in words.
 
-    ╭───────────────────────────────────╮    ╭───────────────────────────────────╮
-    │▸1 square            ■             │ ══ │ 36 dirhams          ⣿⣿⣿⣿⡇         │
-    │ └ less 8 roots      ‖‖‖‖          │    │                                   │
-    │ 27 dirhams          ⣿⣿⣿⡆          │    │                                   │
-    ╰───────────────────────────────────╯    ╰───────────────────────────────────╯
+The game can build its own puzzles, or play a teacher's. It's best on a UTF-8 terminal of 80 by 24 or
+more, and it saves nothing.
+
+## A first puzzle
+
+Build the game, and open the fourth puzzle of seed 4821.
+
+```sh
+stet build
+tmp/main --seed 4821 --puzzle 4
+```
+
+Today we'd write this one as x² − 8x + 27 = 36. Here the eight roots aren't a negative amount, but a
+*shortfall*, which hangs under the square that it diminishes. Each term has a picture of its amount.
+The screens below leave out the heading, the blank rows and the lists of forms and keys.
+
+```text
+╭───────────────────────────────────╮    ╭───────────────────────────────────╮
+│▸1 square            ■             │ ══ │ 36 dirhams          ⣿⣿⣿⣿⡇         │
+│ └ less 8 roots      ‖‖‖‖          │    │                                   │
+│ 27 dirhams          ⣿⣿⣿⡆          │    │                                   │
+╰───────────────────────────────────╯    ╰───────────────────────────────────╯
+A square less eight roots, and twenty-seven dirhams equal thirty-six dirhams.
+Bring the equation to one of the six forms.
+```
+
+Press **Down** to point at the shortfall, and then **r** to restore it. That adds eight roots to both
+sides.
+
+```text
+╭───────────────────────────────────╮    ╭───────────────────────────────────╮
+│ 1 square            ■             │ ══ │ 36 dirhams          ⣿⣿⣿⣿⡇         │
+│▸27 dirhams          ⣿⣿⣿⡆          │    │ 8 roots             ‖‖‖‖          │
+╰───────────────────────────────────╯    ╰───────────────────────────────────╯
+A square and twenty-seven dirhams equal thirty-six dirhams and eight roots.
+You restored the shortfall of eight roots, adding it to both sides.
+```
+
+Both sides have dirhams, and you're now pointing at the 27. Press **b** to balance them, which takes
+the smaller amount from both sides. That leaves one of the six forms, so the game gives its root.
+
+```text
+╭───────────────────────────────────╮    ╭───────────────────────────────────╮
+│ 1 square            ■             │ ══ │ 9 dirhams           ⣿⡀            │
+│                                   │    │ 8 roots             ‖‖‖‖          │
+╰───────────────────────────────────╯    ╰───────────────────────────────────╯
+Form 6: roots and numbers equal squares. The root is nine.
+```
+
+Below the root is an account of your two steps, and then al-Khwarizmi's recipe for the solution. Press
+**n** for the next puzzle, or **q** to quit.
 
 ## Playing
 
-    stet build
-    tmp/main                           # a new set of puzzles
-    tmp/main --seed 4821 --puzzle 7    # the same puzzles for a whole class, from the seventh
-    tmp/main --lesson lessons/al-khwarizmi.txt    # a teacher's problems
-
-It's best on a UTF-8 terminal of 80 by 24 or more. It saves nothing.
-
-If the heading, the lanes and two more rows don't fit, "Make the window taller." takes the puzzle's
-place. Only n, p, ? and quitting work then. Once there's room, the puzzle is back as you left it.
-After the heading and the lanes, rows go first to a hint, a refusal or a finished puzzle's roots. The
-sentence, the keys and the account give way to those, and what still doesn't fit ends in an ellipsis.
+```sh
+tmp/main                                      # a new set of puzzles
+tmp/main --seed 4821                          # the same puzzles for a whole class
+tmp/main --seed 4821 --puzzle 7               # those puzzles, from the seventh
+tmp/main --lesson lessons/al-khwarizmi.txt    # a teacher's problems
+```
 
 | Key | What it does |
 |-|-|
@@ -31,21 +73,36 @@ sentence, the keys and the account give way to those, and what still doesn't fit
 | b | **Balance** like terms, by taking the smaller from both sides |
 | s | **Scale** to a single square, or to a single root if there are no squares |
 | u, h | Undo a step, or get a hint |
-| n, p | Go to the next or the previous puzzle. Each keeps its steps until you quit |
+| n, p | Go to the next or the previous puzzle. Each keeps its steps and its cursor until you quit |
 | ?, q | Read the help, or quit |
-
-You can scale first, or balance before you restore, though you may then have to do it again. When you
-balance, any shortfalls stay under what's left of their amount, and if one of a pair is used up, the
-other keeps the shortfall. Since there are no negative amounts, it's refused if, at one of the puzzle's
-roots, what's left wouldn't be larger than its shortfalls. A shortfall itself can only be restored.
-Hints restore first, then balance, then scale.
 
 The first three puzzles teach one move each, and each round of six has all six forms. Fractional
 factors come in at puzzle 13, and fractional roots at 19.
 
-Each kind is drawn to the smallest scale of 1, 2, 5, 10, 20, 50 and so on at which its pictures fit. In
-a picture that ends with "×5", each mark stands for five. A screen that's too narrow for a kind's
-pictures leaves them out.
+### The order of moves
+
+Hints restore first, then balance, then scale. You can scale first, or balance before you restore,
+though you may then have to do it again. A shortfall itself can only be restored.
+
+When you balance, any shortfalls stay under what's left of their amount. In a teacher's problem, a
+*pair* of amounts may share a shortfall, and if one of them is used up, the other keeps it. Since there
+are no negative amounts, a balancing is refused if, at one of the puzzle's roots, what's left wouldn't
+be larger than its shortfalls together.
+
+### Pictures
+
+A tile is a square, a stroke is a root and a dot is a dirham. Each kind is drawn to the smallest scale
+of 1, 2, 5, 10, 20, 50 and so on at which its pictures fit. In a picture that ends with "×5", each mark
+stands for five. A small ▪ or · is a part of a mark. A screen that's too narrow for a kind's pictures
+leaves them out.
+
+### Small screens
+
+If the heading, the lanes and two more rows don't fit, "Make the window taller." takes the puzzle's
+place. Only n, p, ? and quitting work then. Once there's room, the puzzle is back as you left it.
+
+After the heading and the lanes, rows go first to a hint, a refusal or a finished puzzle's roots. The
+sentence, the keys and the account give way to those, and what still doesn't fit ends in an ellipsis.
 
 ## Writing a lesson
 
@@ -91,90 +148,109 @@ message and status 1.
 
 ## What's proved
 
-These rules are proved of the numbers and equations that the game holds, for a seed's puzzles and a
-teacher's alike. Showing them on the screen, in digits, words or pictures, is only tested. So is that
-the game never stops on an error, such as a number too large for 64 bits. No number wraps around.
+`stet prove` proves these rules of the numbers and equations that the game holds, for a seed's puzzles
+and a teacher's alike. Each rule says what's true of an answer when the game gives one.
 
-- **Puzzles.** A seed's puzzle has the same solutions as the standard form that it was built from,
-  and at least one is a positive fraction.
-- **Lessons.** A teacher's equation is accepted, unchanged, exactly when it repeats no kind, some
+**Moves**
+- No move or undo changes the equation's positive solutions.
+- Restoring adds the chosen shortfall to both sides, and scaling divides every term by the chosen amount.
+- Balancing takes the smaller of two like amounts from each side. Every other term keeps its number and
+  its order, and the shortfalls stay under what's left.
+- A move is refused exactly when a rule forbids it. Two like amounts are refused just when, at some
+  root, balancing them would leave an amount or a pair no larger than its shortfalls together.
+
+**Amounts**
+- Each term is an exact fraction, and a shortfall never stands alone.
+- At each of the puzzle's roots, every amount or pair is larger than its shortfalls. The game checks
+  that whenever it builds a puzzle, reads a problem or balances, and the other moves can't break it.
+- A lane never has two amounts of one kind, nor a shortfall under its own kind.
+
+**Finishing**
+- An equation counts as finished exactly when it's in one of the six forms, in any order of its terms
+  and sides, and it's given the right form.
+- There's always a move to make until the puzzle is finished. The hints take a shortest way, and the
+  count of fewest moves is right.
+- A finished puzzle's roots are all the positive fractions that solve the equation that you began with.
+  If there are two, the smaller is first. Each number in the recipe is worked out correctly.
+
+**Steps, hints and refusals**
+- A puzzle's steps are the moves that you made and didn't undo, in your order, each with the amount that
+  it moved and the equation that it left.
+- A hint or a refusal is kept only while it's true of the term that you're pointing at.
+- The hint and the refusal that tell you to scale are given only when some term can be scaled. The
+  refusal that says nothing can be is given only when none can.
+
+**Puzzles and lessons**
+- A seed's puzzle has the same solutions as the form that it was built from, and at least one is a
+  positive fraction.
+- A teacher's equation, once it's been read, is accepted unchanged exactly when it repeats no kind, some
   positive fraction solves it but not every one, and its shortfalls are small enough at each root.
-  Otherwise the reason for refusing it is true, and a root that's named is the lowest where a shortfall
-  is too large. A lesson that's accepted has as many problems as it has "=" outside comments, and each
-  problem's line has just one. Reading the equations from the file and checking their sizes are only
-  tested.
-- **Moves.** Restoring adds the chosen shortfall to both sides, and scaling divides every term by the
-  chosen amount. A move is refused only when a rule forbids it. No move or undo changes the equation's
-  positive solutions.
-- **Balancing.** It takes the smaller of two like amounts from each side. Every other term keeps its
-  number and its order, and the shortfalls stay under what's left. It's refused for two like amounts
-  exactly when, at some root, it would leave an amount or a pair no larger than its shortfalls together.
-- **Amounts.** Each term is an exact fraction, and a shortfall never stands alone. At each of the
-  puzzle's roots, every amount or pair is larger than its shortfalls. The game checks that whenever it
-  builds a puzzle, reads a problem or balances, and the other moves can't break it. A lane never has
-  two amounts of one kind, nor a shortfall under its own kind.
-- **Forms.** An equation counts as finished exactly when it's in one of the six forms, in any order
-  of its terms and sides, and it's given the right form.
-- **Finishing.** After any moves, there's a move left to make unless the puzzle is finished. The
-  hints reach the finish by a shortest way, and the count of fewest moves is right. A hint or a
-  refusal is kept only while it's true of the term that you're pointing at. The hint and the refusal
-  that tell you to scale are given only when some term can be scaled, and the refusal that says nothing
-  can be only when none can.
-- **Solutions.** A finished puzzle always gets its roots. They're positive and solve the equation that
-  you began with, and no other positive fraction does. If there are two, they differ, and the smaller
-  is first. Each number in al-Khwarizmi's recipe is worked out correctly.
-- **Steps.** The game keeps the moves that you made and didn't undo, in your order, each with the
-  amount that it moved and the equation that it left. A refusal, a hint or pointing is never a step.
-- **Changing puzzles.** The next or the previous puzzle is from the same seed or lesson. One that
-  you've visited has the steps and the cursor that you left it with, and no hint or refusal. Any other
-  opens at its start. Opening a puzzle marks its form as reached if it's finished, and changes no other
-  mark. No move, undo, hint or pointing in one puzzle changes another.
-- **Pictures.** The count of whole marks is how many times the scale goes into the amount, with a part
-  of a mark exactly when something is left over. So at one scale, a larger amount never has a lower
-  count. The game takes the smallest of its scales at which all of a kind's pictures fit, if there is
-  one. Which pictures it measures, how much room each has, and drawing the marks are only tested.
+  Otherwise the reason for refusing it is true.
+- An accepted lesson has one problem for each "=" outside its comments.
+- The next or the previous puzzle is from the same seed or lesson. It has the steps and the cursor that
+  you left it with, or else opens at its start. Nothing that you do in one puzzle changes another's steps.
+
+**Pictures**
+- The count of whole marks is how many times the scale goes into the amount, with a part of a mark just
+  when something is left over. So at one scale, a larger amount never has a lower count.
+- Given some pictures and the room for each, the game takes the smallest of its scales at which they fit.
 
 ## What's only tested
 
-- That the screen says what the game holds. The tests play whole games by the keys, and read back
-  the lanes, the sentence, the roots, the account and the recipe. They check those with arithmetic
-  of their own.
-- That a line is read as exactly the terms that were written, that the limits on its size are
-  applied, and the words and line numbers of the messages. Besides examples, 3,000 random problems
-  are compared with a plain model that finds roots by trial.
-- That the builder's search for a puzzle ends, that a puzzle needs as many moves as its level
-  should, and that each round has all six forms.
-- That a puzzle ends in the very form that it was built from. The tests try every order of moves on
-  96 puzzles, and random moves on others.
-- That a seed's puzzles stay the same from one release to the next, on eight of them.
-- That fractions are in lowest terms.
-- That every term is shown on any screen that has the rows and columns for it, and that at 80 by 24 a seed's
-  puzzle has its whole sentence, and a teacher's problem its whole story.
-- That a puzzle with too few rows takes no move, and comes back as it was.
-- That a hint, a refusal or the roots are whole if the rows under the lanes can hold them, at every
-  width from 26 to 82 columns.
-- That the pictures on the screen are whole, and that each kind's are at the smallest scale that has
-  fitted since the puzzle's start. The tests read them back at every width from 32 to 104 columns,
-  and at some others.
-- That an account is shown from its top when you come back to it.
-- That an opening line tells you to scale only when you can.
-- Which key does what, the words for a refusal, where the cursor goes, the marks that moves put on
-  the forms, that n stops at a lesson's last problem, the rest of the layout and the options.
+`stet test --scripts` runs the tests, which check these on examples and on generated input.
+
+- The screen says what the game holds. The tests play whole games by the keys, read back the lanes, the
+  sentence, the roots, the account and the recipe, and check them with arithmetic of their own.
+- The game doesn't stop on an error, such as a number that's too large for 64 bits, and its search for
+  a new puzzle ends.
+- A lesson's line is read as exactly the terms that were written, the limits on its size are applied,
+  and the messages have the right words and line numbers. Besides examples, 3,000 random problems are
+  compared with a plain model that finds roots by trial.
+- A puzzle needs as many moves as its level should, and each round has all six forms. A seed's puzzles
+  stay the same from one release to the next, which is checked on eight of them.
+- A puzzle ends in the very form that it was built from. The tests try every order of moves on 96
+  puzzles, and random moves on others.
+- Fractions are in lowest terms.
+- Every term is shown on any screen that has the rows and columns for it. At 80 by 24, a seed's puzzle
+  has its whole sentence, and a teacher's problem has its whole story.
+- A puzzle with too few rows takes no move, and comes back as it was.
+- A hint, a refusal or the roots are whole if the rows under the lanes can hold them, at every width from
+  26 to 82 columns.
+- The pictures on the screen are whole and have the right marks, at the smallest scale that has fitted
+  since the puzzle's start. The tests read them back at every width from 32 to 104 columns.
+- An opening line tells you to scale only when you can.
+- An account is shown from its top when you come back to it.
+- The keys, the cursor's movements, the words, the colors, the marks that moves put on the forms, the
+  rest of the layout and the options are only tested too.
 
 ## The code
 
 | In src/ | What it has |
 |-|-|
 | fraction, equation, moves | Amounts, lanes and the three moves |
-| forms, solution | Recognizing and solving the six forms |
+| forms, solution | Recognizing the six forms, and finding the roots of a form or of any equation |
 | puzzles | Building a puzzle backward |
-| wording, problem, lesson | Reading a teacher's line, checking its equation, and a whole file of them |
+| parser, problem, lesson | Reading a teacher's line, checking its equation, and a whole file of them |
 | course | A seed's puzzles or a lesson's, by number |
-| numerals, words | Everything in words |
+| numerals, writer | Writing numbers, equations, moves and solutions in words |
 | pictures | An amount in marks, and the choice of a scale |
 | attempt, app | A player's steps, and the state of the interface |
-| view, lanes, account, guide, main | The screen and its keys |
-| proofs/ | The lemmas behind the claims |
-| games.tests, reading.tests | Whole games, and a reader of the game's words |
-| balancing.tests | Every order of moves, with a plain model of balancing |
-| classes.tests, drafts.tests | A class's games by the keys, and random problems with a model of their checks |
+| measures, styles | The screen's margin and sizes, and the styles that its parts share |
+| layout | What gets a row on each page, and in what order |
+| view | Choosing a page, and drawing it |
+| lanes, notices, account, guide | The parts of a page: the lanes, the line under them, the account, and the help and forms |
+| keys | What each key does, and the lists of keys |
+| main | The options and the terminal |
+| proofs/ | Lemmas behind the claims, each in a file that's named for its module |
+
+A module's tests are beside it, in a .tests file of the same name. These have no module of their own:
+
+| In src/ | What it has |
+|-|-|
+| player.tests | The one way that tests play by the keys |
+| reading.tests, notation.tests | Reading the game's words and lanes back, and equations in modern notation |
+| drafts.tests | Random problems, with a plain model of their checks |
+| games.tests | Whole games, and this README's first puzzle |
+| balancing.tests | Balancing before restoring, in every order of moves and by the keys |
+
+The scripts in test/ run the built program, on a real terminal and on a very long lesson.

@@ -1,7 +1,7 @@
 // Plays whole games by the keys, and checks what's on the screen with a student's own arithmetic.
 import ./app { App }
 import ./equation { Kind, Side }
-import ./player { Key, Keys, Player, draw_problem, flowing, typed }
+import ./player { Key, Keys, Player, down, draw_problem, flowing, typed }
 import ./reading {
   Ratio, Row, ratio, read_digits, read_equation, read_kind, read_lanes, read_number, read_quantity,
   rows_of,
@@ -206,4 +206,17 @@ test "a teacher's problem with any keys shows only what's true" (
 ) {
   (draft, game) = draw_problem(seed, has_pair)
   check_play(game, keys, draft.roots())
+}
+
+const readme: Str = embed "../README.md"
+
+test "the README's first puzzle runs as it's shown" {
+  expect readme.contains("tmp/main --seed 4821 --puzzle 4\n")
+  var player = Player.seeded(4821, 4)
+  screens = [player.press(""), player.press("{down}r"), player.press("b")]
+  examples = readme.split_text("```text\n")[1..].map(rest => rest.cut_text("```").0)
+  expect examples.size == screens.size
+  for at, example in examples {
+    expect example.lines().all(row => screens[at].lines().any(line => line.trim() == row))
+  }
 }
