@@ -57,7 +57,7 @@
 - The heading counts the problems and has no seed, and n does nothing on the last. With no story, the
   opening line is "Bring the equation to one of the six forms." The account has a story just above
   "At the start".
-- A problem that's already in a form opens finished, with 0 moves.
+- A problem that's already in a form opens finished, with 0 moves, and marks that form then.
 - At 80 by 24, a problem shows every term and its opening line, and its sentence is cut short if it has
   no room. Under 72 columns, the longest of its terms may end in an ellipsis.
 - A lesson that isn't UTF-8 is a file that can't be read, and gets one message. Bad lines are
